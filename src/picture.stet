@@ -1,0 +1,39 @@
+// The text image: one line for each row, and one character for each pixel.
+import ./point { Point }
+
+pub type Picture {
+  pub readonly ink: Set<Point>,  // in reading order
+  pub readonly locked: Set<Point>,
+  pub readonly rows: List<Text>,  // as they were written, so they may differ in length
+}
+
+// Lines and columns count from 1, as they do in a text editor.
+pub data BadPixel { line: Int, column: Int, found: Char }
+
+pub fn parse(source: Str) -> Picture {
+  var ink = Set<Point>(), locked = Set<Point>(), rows = List<Text>()
+  for y, row in source.lines() {
+    for x, symbol in row.char_list() {
+      match symbol {
+        '.' | ' ' => {}
+        '#' | '@' => ink.add(Point { x, y })
+        else => fail BadPixel { line: y + 1, column: x + 1, found: symbol }
+      }
+
+      if symbol == '@' { locked.add(Point { x, y }) }
+    }
+
+    rows.push(row)
+  }
+
+  Picture { ink, locked, rows }
+}
+
+pub BadPixel is Shown {
+  fn text(self) -> Text {
+    is_visible = @found is '!'..='~'
+    shown = if is_visible { "'{@found}'" } else { "U+{Int(@found).hex(4).upper_ascii()}" }
+    "line {@line}, column {@column}: {shown} isn't a pixel (use # for ink, @ for locked ink, "
+      + "and . or a space for blank)"
+  }
+}
