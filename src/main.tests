@@ -15,9 +15,13 @@ test "the whole report, from a file or from standard input" with scenarios {
   expected = """
       0         10
       012345678901
-    0 ###.........
+    0 E##.........
     1 ...###......
-    2 ......###@##
+    2 ......###@#E
+
+    # stroke  E endpoint  J junction  % solid  @ locked
+
+    Stroke 1: (0,0) to (11,2), 12 pixels
 
     """
   with_tool(() => {

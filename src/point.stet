@@ -5,3 +5,21 @@ pub data Point { x: Int, y: Int }
 pub Point is Shown {
   fn text(self) -> Text { "({@x},{@y})" }
 }
+
+pub fn Point.plus(self, other: Point) -> Point { Point { x: @x + other.x, y: @y + other.y } }
+
+pub fn Point.minus(self, other: Point) -> Point { Point { x: @x - other.x, y: @y - other.y } }
+
+// Returns the eight pixels around this one, clockwise from the east.
+pub fn Point.neighbors(self) -> [Point; 8] {
+  [
+    Point { x: @x + 1, y: @y },
+    Point { x: @x + 1, y: @y + 1 },
+    Point { x: @x, y: @y + 1 },
+    Point { x: @x - 1, y: @y + 1 },
+    Point { x: @x - 1, y: @y },
+    Point { x: @x - 1, y: @y - 1 },
+    Point { x: @x, y: @y - 1 },
+    Point { x: @x + 1, y: @y - 1 },
+  ]
+}

@@ -1,7 +1,49 @@
 // The text that the command prints.
 import ./picture { Picture }
+import ./point { Point }
+import ./roles { role }
+import ./strokes { Stroke }
 
-pub fn report(picture: Picture) -> Text { with_rulers(picture.rows) }
+const legend = "# stroke  E endpoint  J junction  % solid  @ locked"
+
+pub fn report(drawn: Picture) -> Text {
+  var text = with_rulers(marked_rows(drawn))
+  text.add("\n{legend}\n")
+  for index, stroke in strokes.follow_all(drawn.ink) {
+    text.add(describe_stroke(index + 1, stroke))
+  }
+
+  text
+}
+
+fn marked_rows(drawn: Picture) -> List<Text> {
+  var rows = List<Text>()
+  for y, row in drawn.rows {
+    rows.push(List.filled_by(row.size, x => mark(drawn, Point { x, y })).join(""))
+  }
+
+  rows
+}
+
+fn mark(drawn: Picture, pixel: Point) -> Str {
+  if not drawn.ink.has(pixel) { return "." }
+  if drawn.locked.has(pixel) { return "@" }
+
+  match role(drawn.ink, pixel) {
+    :dot | :middle => "#"
+    :endpoint => "E"
+    :junction(_) => "J"
+    :solid => "%"
+  }
+}
+
+fn describe_stroke(number: Int, stroke: Stroke) -> Text {
+  first = stroke.pixels[0]
+  last = stroke.pixels[stroke.pixels.size - 1]
+  course = if first == last { "a loop from {first}" } else { "{first} to {last}" }
+  size = if first == last { stroke.pixels.size - 1 } else { stroke.pixels.size }
+  "\nStroke {number}: {course}, {size} pixels\n"
+}
 
 // Numbers the rows, and the columns: every tenth in full, above the last digit of each.
 fn with_rulers(rows: [Text]) -> Text {

@@ -1,0 +1,53 @@
+// Follows the thin strokes of a picture from one endpoint, junction or solid area to the next.
+import ./point { Point }
+import ./roles { links, role }
+
+// Each pixel touches the next. A ring is a loop that meets nothing else. It starts at the left of
+// its top row, goes clockwise, and has that pixel again as its last.
+pub data Stroke { pixels: List<Point>, is_ring: Bool } where pixels.size >= 2
+
+// Returns the strokes in the reading order of their first pixels.
+pub fn follow_all(ink: Set<Point>) -> List<Stroke> {
+  pixels = ink.keys().sorted_by(pixel => (pixel.y, pixel.x))
+  ends = ink.filter(pixel => role(ink, pixel) is not :middle)
+  var strokes = List<Stroke>(), followed = Set<Point>()
+  for start in pixels.filter(pixel => ends.has(pixel)) {
+    followed.add(start)
+    for next in links(ink, start) {
+      if followed.has(next) or is_filling(ink, start, next) { continue }
+      strokes.push(Stroke { pixels: follow(ink, ends, start, next, edit followed), is_ring: false })
+    }
+  }
+
+  for start in pixels {
+    if not followed.add(start) { continue }
+    next = links(ink, start)[0]
+    strokes.push(Stroke { pixels: follow(ink, ends, start, next, edit followed), is_ring: true })
+  }
+
+  strokes.sorted_by(stroke => (stroke.pixels[0].y, stroke.pixels[0].x))
+}
+
+fn is_filling(ink: Set<Point>, a: Point, b: Point) -> Bool {
+  role(ink, a) is :solid and role(ink, b) is :solid
+}
+
+fn follow(
+  ink: Set<Point>,
+  ends: Set<Point>,
+  start: Point,
+  next: Point,
+  edit followed: Set<Point>,
+) -> List<Point> {
+  var pixels: List<Point> = [start, next], previous = start, here = next
+  while here != start and not ends.has(here) {
+    followed.add(here)
+    choices = links(ink, here)
+    onward = if choices[0] == previous { choices[1] } else { choices[0] }
+    pixels.push(onward)
+    previous = here
+    here = onward
+  }
+
+  pixels
+}
