@@ -23,3 +23,7 @@ pub fn Point.neighbors(self) -> [Point; 8] {
     Point { x: @x + 1, y: @y - 1 },
   ]
 }
+
+pub fn Point.dot(self, other: Point) -> Int { @x * other.x + @y * other.y }
+
+pub fn Point.is_diagonal(self) -> Bool { @x != 0 and @y != 0 }

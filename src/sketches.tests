@@ -17,3 +17,16 @@ pub fn scribble(rows: [u8; 6]) -> Picture {
 }
 
 pub fn listed(pixels: [Point]) -> Text { pixels.map(pixel => "{pixel}").join("") }
+
+// Returns the path that starts at `start` and makes these moves, where 0 is east, 1 is southeast,
+// and so on around the compass.
+pub fn walk(start: Point, moves: [Int]) -> List<Point> {
+  var path: List<Point> = [start]
+  for at, move in moves { path.push(path[at].neighbors()[move % 8]) }
+  path
+}
+
+// Returns the pixels of the line y = (rise * x + phase) / run, rounded down.
+pub fn true_line(rise: Int, run: Int, phase: Int, size: Int) -> List<Point> {
+  List.filled_by(size, x => Point { x, y: (rise * x + phase) / run })
+}
