@@ -21,7 +21,9 @@ test "the whole report, from a file or from standard input" with scenarios {
 
     # stroke  E endpoint  J junction  % solid  @ locked
 
-    Stroke 1: (0,0) to (11,2), 12 pixels
+    Stroke 1: (0,0) to (11,2), 12 pixels in 2 straight runs
+      (0,0) to (6,2): slope 1/3, steps 3 3 1, line 0 <= 1x - 3y < 3
+      (6,2) to (11,2): slope 0/1, steps 6, line -2 <= 0x - 1y < -1
 
     """
   with_tool(() => {

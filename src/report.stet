@@ -2,6 +2,8 @@
 import ./picture { Picture }
 import ./point { Point }
 import ./roles { role }
+import ./ruler { Line }
+import ./runs { Run, step_sizes }
 import ./strokes { Stroke }
 
 const legend = "# stroke  E endpoint  J junction  % solid  @ locked"
@@ -42,7 +44,22 @@ fn describe_stroke(number: Int, stroke: Stroke) -> Text {
   last = stroke.pixels[stroke.pixels.size - 1]
   course = if first == last { "a loop from {first}" } else { "{first} to {last}" }
   size = if first == last { stroke.pixels.size - 1 } else { stroke.pixels.size }
-  "\nStroke {number}: {course}, {size} pixels\n"
+  straight_runs = runs.split(stroke.pixels)
+  count = straight_runs.size.with_noun("straight run", "straight runs")
+  "\nStroke {number}: {course}, {size} pixels in {count}\n"
+    + straight_runs.map(describe_run).join("")
+}
+
+fn describe_run(run: Run) -> Text {
+  course = "{run.pixels[0]} to {run.pixels[run.pixels.size - 1]}"
+  slope = "{run.line.rise}/{run.line.run}"
+  "  {course}: slope {slope}, steps {steps(run.pixels)}, line {inequality(run.line)}\n"
+}
+
+fn steps(path: [Point]) -> Text { step_sizes(path).map(size => "{size}").join(" ") }
+
+fn inequality(line: Line) -> Text {
+  "{line.offset} <= {line.rise}x - {line.run}y < {line.offset + line.thickness()}"
 }
 
 // Numbers the rows, and the columns: every tenth in full, above the last digit of each.
