@@ -27,3 +27,8 @@ pub fn Point.neighbors(self) -> [Point; 8] {
 pub fn Point.dot(self, other: Point) -> Int { @x * other.x + @y * other.y }
 
 pub fn Point.is_diagonal(self) -> Bool { @x != 0 and @y != 0 }
+
+// Returns true if the pixels are the same, or share a side or a corner.
+pub fn Point.touches(self, other: Point) -> Bool {
+  -1 <= @x - other.x <= 1 and -1 <= @y - other.y <= 1
+}

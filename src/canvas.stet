@@ -1,0 +1,81 @@
+// The picture as it's being cleaned. Other modules propose edits, and this one decides whether each
+// is safe, so a mistake in them can't damage the drawing.
+import ./edits { Change, Edit }
+import ./picture { Picture }
+import ./point { Point }
+import ./roles { role }
+
+pub type Canvas { pub readonly drawn: Picture, pub readonly ink: Set<Point> }
+
+pub table Refusal | reason: Str {
+  locked          | "it would move a locked pixel"
+  anchored        | "it would move an endpoint, a junction or a solid area"
+  already_edited  | "another edit has already changed one of its pixels"
+  joins           | "it would join two strokes"
+  breaks          | "it would break the stroke"
+  reshapes        | "it would change a junction, or thicken a stroke"
+}
+
+pub fn Canvas.new(take drawn: Picture) -> Canvas { Canvas { ink: drawn.ink, drawn } }
+
+// Makes the whole edit, or else changes nothing and returns the reason.
+pub fn Canvas.apply(edit self, proposal: Edit) -> Refusal? {
+  require proposal.path.all(pixel => @ink.has(pixel))
+  require proposal.changes.all(change => proposal.path.has(change.from) and is_short(change))
+
+  if @refusal(proposal) is some(refusal) { return refusal }
+  redraw(edit @ink, proposal)
+  none
+}
+
+fn is_short(change: Change) -> Bool { change.from.touches(change.to else change.from) }
+
+fn redraw(edit ink: Set<Point>, proposal: Edit) {
+  for pixel in proposal.erased() { ink.swap_remove(pixel) }
+  for pixel in proposal.added() { ink.add(pixel) }
+}
+
+fn Canvas.refusal(self, proposal: Edit) -> Refusal? {
+  erased = proposal.erased()
+  added = proposal.added()
+  if erased.any(pixel => @drawn.locked.has(pixel)) { return :locked }
+  if erased.any(pixel => not @drawn.ink.has(pixel)) { return :already_edited }
+  if erased.any(pixel => role(@drawn.ink, pixel) is not :middle) { return :anchored }
+  if added.any(pixel => @ink.has(pixel)) { return :joins }
+  if added.any(pixel => @drawn.ink.has(pixel)) { return :already_edited }
+
+  // The ink around a new pixel was connected before, and that around an erased one still will be.
+  if not holds_together(proposal.path, kept_around(@ink, erased, added)) { return :joins }
+  if not holds_together(proposal.new_path(), kept_around(@ink, erased, erased)) { return :breaks }
+  if not keeps_roles(@ink, proposal) { return :reshapes }
+  none
+}
+
+// Returns the ink that touches any of `centers` and isn't about to be erased.
+fn kept_around(ink: Set<Point>, erased: [Point], centers: [Point]) -> List<Point> {
+  around(centers).filter(pixel => ink.has(pixel) and not erased.has(pixel))
+}
+
+fn around(centers: [Point]) -> List<Point> { centers.flat_map(center => center.neighbors().list()) }
+
+// Returns true if the path has no gap, and each of the other pixels touches it.
+fn holds_together(path: [Point], others: [Point]) -> Bool {
+  for at in 1..path.size {
+    if not path[at - 1].touches(path[at]) { return false }
+  }
+
+  others.all(other => path.any(pixel => pixel.touches(other)))
+}
+
+// Ink can stay connected and still be spoiled, as when a stroke comes to touch another arm of its
+// own junction. So this tries the edit on a copy of the ink nearby.
+fn keeps_roles(ink: Set<Point>, proposal: Edit) -> Bool {
+  centers = proposal.erased() + proposal.added()
+  affected = Set.of(centers + around(centers)).keys()
+  var patch = Set.of(around(affected).filter(pixel => ink.has(pixel)))
+  redraw(edit patch, proposal)
+  affected.all(pixel => {
+    not patch.has(pixel)
+      or role(patch, pixel) == if ink.has(pixel) { role(ink, pixel) } else { :middle }
+  })
+}
