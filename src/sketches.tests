@@ -30,3 +30,24 @@ pub fn walk(start: Point, moves: [Int]) -> List<Point> {
 pub fn true_line(rise: Int, run: Int, phase: Int, size: Int) -> List<Point> {
   List.filled_by(size, x => Point { x, y: (rise * x + phase) / run })
 }
+
+// Returns a stair that heads down and to the right. In "3 1 2v" it has a row of three pixels, a
+// lone pixel, and a column of two.
+pub fn stair(steps: Str) -> List<Point> {
+  var moves = List<Int>()
+  for step in steps.words() {
+    size = step.trim_suffix("v").to_int() else panic("{step} isn't a step")
+    moves.grow_by(size - 1, if step.ends_with("v") { 2 } else { 0 })
+    moves.push(1)
+  }
+
+  walk(Point { x: 0, y: 0 }, moves[..moves.size - 1])
+}
+
+// A step's flatness. The range is small, so that generated stairs are often nearly even.
+pub type Flatness = Int where -2 <= it <= 4
+
+// Writes steps as `stair` reads them.
+pub fn spelled(steps: [Int]) -> Text {
+  steps.map(step => if step < 0 { "{1 - step}v" } else { "{1 + step}" }).join(" ")
+}
