@@ -22,3 +22,10 @@ pub fn changed(path: [Point], changes: [Change]) -> List<Point> {
     }
   })
 }
+
+pub table Flaw | title: Str {
+  wobble       | "Wobble"
+  reversal     | "Reversal"
+}
+
+pub data Suggestion { flaw: Flaw, proposal: Edit }

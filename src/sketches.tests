@@ -1,6 +1,7 @@
 // Short ways to draw in a test.
 import ./picture { Picture }
 import ./point { Point }
+import ./stairs
 
 // Reads a picture whose rows are separated by slashes or by line breaks.
 pub fn sketch(rows: Str) -> Picture {
@@ -51,3 +52,5 @@ pub type Flatness = Int where -2 <= it <= 4
 pub fn spelled(steps: [Int]) -> Text {
   steps.map(step => if step < 0 { "{1 - step}v" } else { "{1 + step}" }).join(" ")
 }
+
+pub fn steps_of(path: [Point]) -> Text { spelled(stairs.flatnesses(path)) }

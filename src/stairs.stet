@@ -58,3 +58,22 @@ pub fn roughness(stair: [Point]) -> Int {
   for at in 1..steps.size { total += (steps[at] - steps[at - 1]).pow(2) }
   total
 }
+
+// Widens a span to whole steps, and then by `margin` more steps on each side, if there are any.
+pub fn widened(stair: [Point], span: Span, margin: Int) -> Span {
+  Span {
+    first: step_edge(stair, span.first, -1, margin),
+    last: step_edge(stair, span.last, 1, margin),
+  }
+}
+
+fn step_edge(stair: [Point], start: Int, direction: Int, margin: Int) -> Int {
+  var at = start, crossed = 0
+  while stair.get(at + direction) is some(next) {
+    if next.minus(stair[at]).is_diagonal() { crossed += 1 }
+    if crossed > margin { break }
+    at += direction
+  }
+
+  at
+}
