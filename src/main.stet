@@ -1,16 +1,18 @@
-// line-doctor [FILE]
+// line-doctor [FILE] [OPTIONS]
 //
 // This is the only module that reads or writes anything.
 import cli
 import io
 import system
+import ./doctor { EditSize, Settings }
 import ./picture
 import ./report
 
 // Finds the straight runs in a text image's one-pixel strokes, and suggests small edits for uneven
 // steps and doubled corners. In the image, # is ink, @ is locked ink, and . or a space is blank.
 data Options {
-  file: cli.FileOrDash?,  // the image, or else standard input
+  file: cli.FileOrDash?,     // the image, or else standard input
+  max_pixels: EditSize = 3,  // the most pixels that one edit may change
 }
 
 Options is cli.Cli { file as "FILE" }
@@ -27,7 +29,8 @@ fn read_source(file: cli.FileOrDash?) -> Text {
 fn run(options: Options) {
   source = read_source(options.file) catch e { fail Failure.read_failed("{e}") }
   drawn = picture.parse(source) catch e { fail Failure.bad_picture(e.text()) }
-  io.with_stdout(add => add(report.report(drawn))) catch e {
+  chart = doctor.examine(drawn, Settings { max_pixels: options.max_pixels })
+  io.with_stdout(add => add(report.report(chart))) catch e {
     fail Failure.write_failed("the report is incomplete: {e.text()}")
   }
 }

@@ -2,9 +2,11 @@
 import server/scenarios { CommandResult, run_command }
 
 const sketch = """
-  ###.........
-  ...###......
-  ......###@##
+  ##..........
+  ..###.......
+  .....#......
+  ......##....
+  ........#@##
   """
 
 fn with_tool(scene: fn()) {
@@ -15,21 +17,48 @@ test "the whole report, from a file or from standard input" with scenarios {
   expected = """
       0         10
       012345678901
-    0 E##.........
-    1 ...###......
-    2 ......###@#E
+    0 E#..........
+    1 ..##-.......
+    2 ....+#......
+    3 ......##....
+    4 ........#@#E
 
-    # stroke  E endpoint  J junction  % solid  @ locked
+    # stroke   E endpoint   J junction   % solid   @ locked
+    - take this pixel away   + put one here   ! its edit was rejected
 
-    Stroke 1: (0,0) to (11,2), 12 pixels in 2 straight runs
-      (0,0) to (6,2): slope 1/3, steps 3 3 1, line 0 <= 1x - 3y < 3
-      (6,2) to (11,2): slope 0/1, steps 6, line -2 <= 0x - 1y < -1
+    Stroke 1: (0,0) to (11,4), 12 pixels in 3 straight runs
+      (0,0) to (5,2): slope 1/3, steps 2 3 1, line -1 <= 1x - 3y < 2
+      (5,2) to (9,4): slope 1/2, steps 1 2 2, line 0 <= 1x - 2y < 2
+      (9,4) to (11,4): slope 0/1, steps 3, line -4 <= 0x - 1y < -3
+
+    Wobble at (4,1): steps 2 3 1 2 -> 2 2 2 2
+      move (4,1) to (4,2)
+
+    1 edit suggested, 0 rejected. 1 pixel to move, 0 to erase.
 
     """
   with_tool(() => {
     expect run_command("in") == CommandResult { stdout: expected }
     expect run_command("", input: sketch) == CommandResult { stdout: expected }
     expect run_command("-", input: sketch) == CommandResult { stdout: expected }
+  })
+}
+
+test "a rejected edit is marked, and its reason is given" with scenarios {
+  with_tool(() => {
+    printed = run_command("", input: "@@\n..@@@\n.....@\n......@@\n........@@").stdout
+    expect printed.contains("1 ..@@!\n")
+    expect printed.contains("  rejected, as it would move a locked pixel: move (4,1) to (4,2)\n")
+    expect printed.ends_with("0 edits suggested, 1 rejected. 0 pixels to move, 0 to erase.\n")
+  })
+}
+
+test "--max-pixels limits the size of an edit" with scenarios {
+  input = "######\n......#\n.......######"
+  with_tool(() => {
+    expect run_command("", input: input).stdout.contains("steps 6 1 6 -> 4 4 5")
+    expect run_command("--max-pixels 2", input: input).stdout.ends_with("No edits to suggest.\n")
+    expect run_command("--max-pixels 0", input: input).exit_code == 2
   })
 }
 

@@ -85,16 +85,31 @@ fn judge(stair: [Point], seam: Seam, changes: [Change]) -> Mend {
   is_curve = not is_straight(changed(stair[seam.first..=seam.last], changes))
   mended = changed(stair, changes)
   run_count = if is_curve { 0 } else { runs.split(mended).size }
-  proposal = Edit { path: surroundings(stair, changes), changes }
+
+  around = steps_around(stair, changes)
+  proposal = Edit { path: stair[around.first..=around.last], changes }
+
+  // A wobble can also lie in a straight stretch of a longer curve. The extra pixel at each end
+  // shows that the outer steps are whole.
+  stretch = stair[max(around.first - 1, 0)..min(around.last + 2, stair.size)]
+  flaw: Flaw = if is_curve and not is_straight(changed(stretch, changes)) {
+    :reversal
+  } else {
+    :wobble
+  }
+
   Mend {
-    suggestion: Suggestion { flaw: if is_curve { :reversal } else { :wobble }, proposal },
+    suggestion: Suggestion { flaw, proposal },
     rank: (parts.count(mended), is_curve, run_count, stairs.roughness(mended)),
   }
 }
 
-// Returns the steps that change, and two more on each side, for the report to show.
-fn surroundings(stair: [Point], changes: [Change]) -> [Point] {
+// Returns the steps that lose or gain a pixel, and one more on each side.
+fn steps_around(stair: [Point], changes: [Change]) -> Span {
   positions = changes.filter_map(change => stair.find(change.from))
-  span = stairs.widened(stair, Span { first: positions[0], last: positions[positions.size - 1] }, 2)
-  stair[span.first..=span.last]
+  stairs.widened(
+    stair,
+    Span { first: positions[0] - 1, last: positions[positions.size - 1] + 1 },
+    1,
+  )
 }

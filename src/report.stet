@@ -1,4 +1,6 @@
 // The text that the command prints.
+import ./chart { Chart, Finding }
+import ./edits { Change }
 import ./picture { Picture }
 import ./point { Point }
 import ./roles { role }
@@ -6,37 +8,77 @@ import ./ruler { Line }
 import ./runs { Run, step_sizes }
 import ./strokes { Stroke }
 
-const legend = "# stroke  E endpoint  J junction  % solid  @ locked"
+const legend = """
+  # stroke   E endpoint   J junction   % solid   @ locked
+  - take this pixel away   + put one here   ! its edit was rejected
+  """
 
-pub fn report(drawn: Picture) -> Text {
-  var text = with_rulers(marked_rows(drawn))
+pub fn report(chart: Chart) -> Text {
+  var text = with_rulers(marked_rows(chart))
   text.add("\n{legend}\n")
-  for index, stroke in strokes.follow_all(drawn.ink) {
+  for index, stroke in strokes.follow_all(chart.canvas.drawn.ink) {
     text.add(describe_stroke(index + 1, stroke))
   }
 
+  if not chart.findings.is_empty() { text.add("\n") }
+  for finding in chart.findings { text.add(describe_finding(finding)) }
+  text.add("\n{summary(chart)}\n")
   text
 }
 
-fn marked_rows(drawn: Picture) -> List<Text> {
-  var rows = List<Text>()
-  for y, row in drawn.rows {
-    rows.push(List.filled_by(row.size, x => mark(drawn, Point { x, y })).join(""))
+fn marked_rows(chart: Chart) -> List<Text> {
+  drawn = chart.canvas.drawn
+  var rows = drawn.rows.map(row => List.filled(row.size, u8('.')))
+  for pixel in drawn.ink { paint(edit rows, pixel, mark(drawn, pixel)) }
+  for finding in chart.findings.filter(each => each.refusal is not none) {
+    for pixel in finding.proposal.erased() { paint(edit rows, pixel, '!') }
   }
 
-  rows
+  for pixel in drawn.ink.difference(chart.canvas.ink) { paint(edit rows, pixel, '-') }
+  for pixel in chart.canvas.ink.difference(drawn.ink) { paint(edit rows, pixel, '+') }
+  rows.map(row => row.utf8_lossy())
 }
 
-fn mark(drawn: Picture, pixel: Point) -> Str {
-  if not drawn.ink.has(pixel) { return "." }
-  if drawn.locked.has(pixel) { return "@" }
+// A pixel can move past the end of a short row.
+fn paint(edit rows: List<List<u8>>, pixel: Point, symbol: u8) {
+  rows[pixel.y].grow_to(pixel.x + 1, '.')
+  rows[pixel.y][pixel.x] = symbol
+}
+
+fn mark(drawn: Picture, pixel: Point) -> u8 {
+  if drawn.locked.has(pixel) { return '@' }
 
   match role(drawn.ink, pixel) {
-    :dot | :middle => "#"
-    :endpoint => "E"
-    :junction(_) => "J"
-    :solid => "%"
+    :dot | :middle => '#'
+    :endpoint => 'E'
+    :junction(_) => 'J'
+    :solid => '%'
   }
+}
+
+fn describe_finding(finding: Finding) -> Text {
+  proposal = finding.proposal
+  change_of_steps = "steps {steps(proposal.path)} -> {steps(proposal.new_path())}"
+  heading = "{finding.flaw.title} at {proposal.changes[0].from}: {change_of_steps}\n"
+  changes = proposal.changes.map(describe_change)
+  match finding.refusal {
+    none => heading + changes.map(change => "  {change}\n").join("")
+    some(refusal) => "{heading}  rejected, as {refusal.reason}: {changes.join(", ")}\n"
+  }
+}
+
+fn describe_change(change: Change) -> Text {
+  if change.to is some(to) { "move {change.from} to {to}" } else { "erase {change.from}" }
+}
+
+fn summary(chart: Chart) -> Text {
+  if chart.findings.is_empty() { return "No edits to suggest." }
+
+  made = chart.findings.filter(finding => finding.refusal is none)
+  changes = made.flat_map(finding => finding.proposal.changes)
+  moved = changes.count(change => change.to is not none)
+  "{made.size.with_noun("edit", "edits")} suggested, {chart.findings.size - made.size} rejected. "
+    + "{moved.with_noun("pixel", "pixels")} to move, {changes.size - moved} to erase."
 }
 
 fn describe_stroke(number: Int, stroke: Stroke) -> Text {

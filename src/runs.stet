@@ -27,7 +27,7 @@ pub fn split(path: [Point]) -> List<Run> {
     sizes = List.filled_by(lines.size - 1, at => at + 1)
     moves = sizes.min_by(size => {
       rest = rests[start + size]
-      (rest.run_count, lines[size].thickness() + rest.first_thickness)
+      (rest.run_count, lines[size].thickness() + rest.first_thickness, -size)
     }) else panic("two pixels that touch are straight")
 
     runs.push(Run(path[start..=start + moves], lines[moves]))

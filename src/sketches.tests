@@ -54,3 +54,15 @@ pub fn spelled(steps: [Int]) -> Text {
 }
 
 pub fn steps_of(path: [Point]) -> Text { spelled(stairs.flatnesses(path)) }
+
+// Draws the pixels as `sketch` reads them, with no blanks at the end of a row.
+pub fn drawing(pixels: [Point]) -> Text {
+  var rows = List<List<u8>>()
+  for pixel in pixels {
+    rows.grow_to(pixel.y + 1, [])
+    rows[pixel.y].grow_to(pixel.x + 1, '.')
+    rows[pixel.y][pixel.x] = '#'
+  }
+
+  rows.map(row => row.utf8_lossy()).join("/")
+}

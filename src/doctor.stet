@@ -1,0 +1,25 @@
+// Examines a whole picture.
+import ./chart { Chart }
+import ./picture { Picture }
+import ./steps
+import ./strokes
+
+// The search grows quickly with the size of an edit, and a larger one would hardly be local.
+pub type EditSize = Int where 1 <= it <= 6
+
+pub data Settings { max_pixels: EditSize = 3 }
+
+// One edit can make room for another, so this goes over the picture until a round changes nothing.
+// That has to happen, since each edit uses up a drawn pixel. The rejections are that last round's.
+pub fn examine(take drawn: Picture, settings: Settings) -> Chart {
+  var chart = Chart(drawn)
+  loop {
+    chart.forget_rejections()
+    edit_count = chart.edit_count()
+    for stroke in strokes.follow_all(chart.canvas.ink) {
+      steps.treat(edit chart, stroke, settings.max_pixels)
+    }
+
+    if chart.edit_count() == edit_count { return chart }
+  }
+}

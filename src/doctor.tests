@@ -1,0 +1,55 @@
+import ./point { Point }
+import ./ruler { is_straight }
+import ./sketches { drawing, sketch, stair, steps_of, true_line }
+
+fn examined(rows: Str) -> Chart { examine(sketch(rows), Settings {}) }
+
+fn verdicts(chart: Chart) -> Text {
+  chart.findings.map(each => "{each.flaw.name} {each.refusal?.name else "made"}").join(", ")
+}
+
+fn cleaned_steps(drawn: Str) -> Text {
+  chart = examined(drawing(stair(drawn)))
+  steps_of(strokes.follow_all(chart.canvas.ink)[0].pixels)
+}
+
+test cleaned_steps {
+  "2 2 3 1 2 2 2 1 3 2 2"   => "2 2 2 2 2 2 2 2 2 2 2"
+  "2 3 2 3 2 3"             => "2 3 2 3 2 3"
+  "3 3 3 2 2 2"             => "3 3 3 2 2 2"
+  "5 3 4 2 1 1 2v 4v 3v 5v" => "5 4 3 2 1 1 2v 3v 4v 5v"
+}
+
+test "a flaw whose edits are all refused is reported, and left as it is" {
+  for (rows, expected) in [
+    ("@@/..@@@/.....@/......@@/........@@", "wobble locked"),
+    ("##/..###/.....#/...#..##/...#....##", "wobble joins"),
+  ] {
+    chart = examine(sketch(rows), Settings { max_pixels: 1 })
+    expect verdicts(chart) == expected
+    expect chart.canvas.ink == sketch(rows).ink
+  }
+}
+
+test "if the best edit is refused, the next best is made" {
+  chart = examined("##/..##@/.....#/......##/........##")
+  expect verdicts(chart) == "wobble made"
+  expect chart.canvas.ink.has(Point { x: 4, y: 1 })
+  expect is_straight(strokes.follow_all(chart.canvas.ink)[0].pixels)
+}
+
+// Turns and mirrors a path that starts at (0,0), in one of the eight ways.
+fn oriented(path: [Point], way: Int) -> List<Point> {
+  far = path[path.size - 1]
+  path.map(pixel => {
+    x = if way & 1 == 0 { pixel.x } else { far.x - pixel.x }
+    y = if way & 2 == 0 { pixel.y } else { far.y - pixel.y }
+    if way & 4 == 0 { Point { x, y } } else { Point { x: y, y: x } }
+  })
+}
+
+test "a true line is left alone" (a: u8, b: u8, phase: u8, size: u8, way: u8) {
+  run = Int(max(a, b)) + 1
+  line = true_line(Int(min(a, b)), run, Int(phase) % run, 2 + Int(size) % 60)
+  expect examined(drawing(oriented(line, Int(way)))).findings.is_empty()
+}

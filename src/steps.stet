@@ -1,0 +1,53 @@
+// Treats a stroke's uneven steps: wobbles in its straight parts, and reversals in its curves.
+import ./chart { Chart }
+import ./edits { changed }
+import ./mends
+import ./parts
+import ./point { Point }
+import ./runs { step_sizes }
+import ./stairs
+import ./strokes { Stroke }
+
+pub fn treat(edit chart: Chart, stroke: Stroke, max_pixels: Int) {
+  // A ring starts with its top step, which its last stair also needs.
+  overlap = if stroke.is_ring { step_sizes(stroke.pixels)[0] } else { 1 }
+  path = stroke.pixels + stroke.pixels[1..overlap]
+  for span in stairs.split(path) {
+    stair = path[span.first..=span.last]
+
+    // If an edit to the stair before has shortened the step that they share, this one waits for
+    // the next round.
+    if not stair.all(pixel => chart.canvas.ink.has(pixel)) { continue }
+
+    sizes = step_sizes(stair)
+    head = held_pixels(sizes[0], stroke.is_ring or span.first > 0)
+    tail = held_pixels(sizes[sizes.size - 1], stroke.is_ring or span.last < path.size - 1)
+
+    // Going downward makes the left and right halves of a symmetric drawing come out alike.
+    if stair[0].y <= stair[stair.size - 1].y {
+      treat_stair(edit chart, stair, head, tail, max_pixels)
+    } else {
+      treat_stair(edit chart, stair.reversed(), tail, head, max_pixels)
+    }
+  }
+}
+
+// Returns how many pixels stay put at one end of a stair. If the stroke carries on from there, it's
+// enough to keep a round top from becoming a point, and a square corner from becoming a doubled
+// one.
+fn held_pixels(step_size: Int, carries_on: Bool) -> Int {
+  if not carries_on { 1 } else if step_size <= 2 { 2 } else { 3 }
+}
+
+fn treat_stair(edit chart: Chart, drawn: [Point], head: Int, tail: Int, max_pixels: Int) {
+  var stair = copy drawn, seams = parts.seams(stair), index = 0
+  while seams.get(index) is some(seam) {
+    free = stairs.Span { first: head, last: stair.size - 1 - tail }
+    if chart.treat(max_pixels, size => mends.closing(stair, free, seam, size)) is some(made) {
+      stair = changed(stair, made.changes)
+      seams = parts.seams(stair)
+    } else {
+      index += 1
+    }
+  }
+}
