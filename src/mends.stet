@@ -1,4 +1,4 @@
-// Searches for the edits that close a seam, by making the two parts that meet there into one.
+// Searches for the edits that make a stair even around one of its seams.
 import ./edits { Change, Edit, Flaw, Suggestion, changed }
 import ./parts { Part, Seam }
 import ./point { Point }
@@ -6,27 +6,25 @@ import ./ruler { is_straight }
 import ./runs
 import ./stairs { Span }
 
-// An edit is local: it stays within this many steps of its seam.
+// An edit is local: it evens out this many steps on each side of the seam, and stays within them.
 const nearby_steps = 3
 
-// Returns every such edit that changes exactly `size` pixels, with the most even result first.
-// `free` is the pixels that may change, and never includes the stair's ends.
+// Returns every such edit that changes exactly `size` pixels and improves the stair as a whole,
+// with the best first. `free` is the pixels that may change.
 pub fn closing(stair: [Point], free: Span, seam: Seam, size: Int) -> List<Suggestion> {
-  near =
-    stairs.widened(stair, Span { first: seam.shared_first, last: seam.shared_last }, nearby_steps)
+  shared = Span { first: seam.shared_first, last: seam.shared_last }
+  near = stairs.widened(stair, shared, nearby_steps)
+  goal = Span { first: max(near.first - 1, seam.first), last: min(near.last + 1, seam.last) }
   way = stair[stair.size - 1].minus(stair[0])
   var search = Search {
-    path: stair[..=seam.last],
-    window: Span {
-      first: max(max(near.first, free.first), seam.first + 1),
-      last: min(min(near.last, free.last), seam.last - 1),
-    },
+    path: stair[..=goal.last],
+    window: Span { first: max(goal.first + 1, free.first), last: min(goal.last - 1, free.last) },
     heading: Point { x: way.x.sign(), y: way.y.sign() },
     size,
   }
 
-  search.carry_on(Part(stair[seam.first]), seam.first + 1)
-  mends = search.found.map(changes => judge(stair, seam, changes))
+  search.carry_on(Part(stair[goal.first]), goal.first + 1)
+  mends = search.found.filter_map(changes => judge(stair, goal, changes))
   mends.sorted_by(mend => mend.rank).map(mend => mend.suggestion)
 }
 
@@ -77,39 +75,40 @@ fn Search.advance(self, part: Part, pixel: Point) -> Part? {
   if onward.has(move) { part.extended(pixel) } else { none }
 }
 
+// Of two edits of one size, the better leaves fewer parts. Next, a line or a gradual curve is
+// better than a single kink, then less roughness is better, and then fewer straight runs.
 data Mend { suggestion: Suggestion, rank: (Int, Bool, Int, Int) }
 
-// Of two edits of the same size, the better one leaves fewer parts. After that a line is better
-// than a curve, and a line is better if it carries on further, and a curve if it's more gradual.
-fn judge(stair: [Point], seam: Seam, changes: [Change]) -> Mend {
-  is_curve = not is_straight(changed(stair[seam.first..=seam.last], changes))
+// Returns none unless the edit joins parts into a line, or takes off at least as much roughness
+// as it changes pixels without needing more parts. Anything else just pushes the flaw along.
+fn judge(stair: [Point], goal: Span, changes: [Change]) -> Mend? {
   mended = changed(stair, changes)
-  run_count = if is_curve { 0 } else { runs.split(mended).size }
+  part_count = parts.count(mended)
+  roughness = stairs.roughness(mended)
+  evened = changed(stair[goal.first..=goal.last], changes)
+  saved_parts = parts.count(stair) - part_count
+  makes_line = saved_parts > 0 and is_straight(evened)
+  smooths = saved_parts >= 0 and stairs.roughness(stair) - roughness >= changes.size
+  if not makes_line and not smooths { return none }
 
   around = steps_around(stair, changes)
   proposal = Edit { path: stair[around.first..=around.last], changes }
-
-  // A wobble can also lie in a straight stretch of a longer curve. The extra pixel at each end
-  // shows that the outer steps are whole.
-  stretch = stair[max(around.first - 1, 0)..min(around.last + 2, stair.size)]
-  flaw: Flaw = if is_curve and not is_straight(changed(stretch, changes)) {
-    :reversal
-  } else {
-    :wobble
-  }
-
+  is_kinked = not is_straight(evened) and parts.gradual_trend(evened) == 0
   Mend {
-    suggestion: Suggestion { flaw, proposal },
-    rank: (parts.count(mended), is_curve, run_count, stairs.roughness(mended)),
+    suggestion: Suggestion { flaw: diagnosis(evened, proposal), proposal },
+    rank: (part_count, is_kinked, roughness, runs.split(mended).size),
   }
+}
+
+// A wobble can also lie in a straight stretch of a longer curve.
+fn diagnosis(evened: [Point], proposal: Edit) -> Flaw {
+  steps = stairs.flatnesses(proposal.new_path())
+  if is_straight(evened) or steps.all(step => step == steps[0]) { :wobble } else { :reversal }
 }
 
 // Returns the steps that lose or gain a pixel, and one more on each side.
 fn steps_around(stair: [Point], changes: [Change]) -> Span {
   positions = changes.filter_map(change => stair.find(change.from))
-  stairs.widened(
-    stair,
-    Span { first: positions[0] - 1, last: positions[positions.size - 1] + 1 },
-    1,
-  )
+  touched = Span { first: positions[0] - 1, last: positions[positions.size - 1] + 1 }
+  stairs.widened(stair, touched, 1)
 }

@@ -23,6 +23,8 @@ test best_mend {
   "1 1 1 2 2v 1 1 1"    => "wobble 2: 1 1 1 1 1 1 1 1 1"
   "5 3 4 2 1 1"         => "reversal 1: 5 4 3 2 1 1"
   "4 2 1 2 1 1 2v 4v"   => "reversal 1: 4 2 2 1 1 1 2v 4v"
+  "4 2 3 1"             => "reversal 1: 4 3 2 1"
+  "1 1 2 1 1 2v 1 1"    => "none"
   "12 1 12"             => "none"
 }
 
@@ -52,7 +54,9 @@ test "no smaller edit is missed, in any stair of five steps of up to four pixels
     for size in 1..=2 {
       reached = reached.flat_map(nudged)
       even = reached.map(each => stair(spelled(each))).filter(other => {
-        parts.count(other) == 1 and other.all(pixel => (pixel.y - path[pixel.x].y).abs() <= 1)
+        is_better = is_straight(other) or stairs.roughness(other) <= stairs.roughness(path) - size
+        is_near = other.all(pixel => (pixel.y - path[pixel.x].y).abs() <= 1)
+        parts.count(other) == 1 and is_better and is_near
       })
 
       found = all_closing(path, size).map(each => changed(path, each.proposal.changes))
@@ -62,14 +66,17 @@ test "no smaller edit is missed, in any stair of five steps of up to four pixels
   }
 }
 
-test "every suggestion leaves fewer parts, and keeps the ends" (rest: List<Flatness>) {
+test "every suggestion leaves fewer parts or more gradual steps, and keeps the ends" (
+  rest: List<Flatness>,
+) {
   path = stair(spelled([1] + rest.first_items(10).map(step => Int(step))))
   for seam in parts.seams(path) {
     for size in 1..=3 {
       for each in closing(path, Span { first: 1, last: path.size - 2 }, seam, size) {
         mended = changed(path, each.proposal.changes)
         expect each.proposal.changes.size == size
-        expect parts.count(mended) < parts.count(path)
+        expect (parts.count(mended), stairs.roughness(mended))
+          < (parts.count(path), stairs.roughness(path))
         expect mended.first() == path.first() and mended.last() == path.last()
       }
     }

@@ -55,6 +55,20 @@ pub fn reach(stair: [Point]) -> Int {
   stair.size - 1
 }
 
+// If the piece is a curve whose steps change at least twice, returns 1 if they get flatter and -1
+// if they get steeper. Otherwise it returns 0.
+pub fn gradual_trend(piece: [Point]) -> Int {
+  var curve = Curve {}, total = 0
+  for at in 1..piece.size {
+    move = piece[at].minus(piece[at - 1])
+    if move.is_diagonal() { total += curve.change(is_finished: true) }
+    curve = curve.extended(move) else return 0
+  }
+
+  total += curve.change(is_finished: false)
+  if total.abs() >= 2 { total.sign() } else { 0 }
+}
+
 // Makes each part as long as it can be, and returns where they begin, and then the stair's end.
 fn boundaries(stair: [Point]) -> List<Int> {
   var found: List<Int> = [0], at = 0

@@ -15,6 +15,15 @@ test parts_of {
   "4 3 2 1 2 3 4"      => 2
 }
 
+fn trend_of(steps: Str) -> Int { gradual_trend(stair(steps)) }
+
+test trend_of {
+  "1 1 2 2 4" => 1
+  "3 2 2 1 1" => -1
+  "3 3 2 2"   => 0
+  "1 2 3 2 2" => 0
+}
+
 // Tries making each end step longer, in either direction if it's a lone pixel.
 fn is_curve(steps: [Int]) -> Bool {
   if steps.size <= 2 { return true }
