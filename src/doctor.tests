@@ -20,6 +20,11 @@ test cleaned_steps {
   "5 3 4 2 1 1 2v 4v 3v 5v" => "5 4 3 2 1 1 2v 3v 4v 5v"
 }
 
+test "an S curve, a bevel, and a true line that runs into a curve are left alone" {
+  drawn = each("3 2 1 2 3", "4 1 1 4", "2 3 2 3 2 3 2 1 1 1")
+  expect examined(drawing(stair(drawn))).findings.is_empty()
+}
+
 test "a jolt is evened out even where no small edit makes the whole stair straight" {
   expect cleaned_steps("2 3 2 3 2 3 2 3 2 2 3 1 2 2 2 2 2 2 2")
     == "2 3 2 3 2 3 2 3 2 2 2 2 2 2 2 2 2 2 2"

@@ -1,6 +1,7 @@
 // Treats a stroke's uneven steps: wobbles in its straight parts, and reversals in its curves.
 import ./chart { Chart }
 import ./edits { changed }
+import ./intent
 import ./mends
 import ./parts
 import ./point { Point }
@@ -43,7 +44,12 @@ fn treat_stair(edit chart: Chart, drawn: [Point], head: Int, tail: Int, max_pixe
   var stair = copy drawn, seams = parts.seams(stair), index = 0
   while seams.get(index) is some(seam) {
     free = stairs.Span { first: head, last: stair.size - 1 - tail }
-    if chart.treat(max_pixels, size => mends.closing(stair, free, seam, size)) is some(made) {
+    suspects = intent.suspects(stair, seam)
+    outcome = chart.treat(max_pixels, size => {
+      mends.closing(stair, free, seam, size).filter(each => suspects.has(each.flaw))
+    })
+
+    if outcome is some(made) {
       stair = changed(stair, made.changes)
       seams = parts.seams(stair)
     } else {
