@@ -6,7 +6,11 @@ import ./picture { Picture }
 // The edit was made unless there's a refusal.
 pub data Finding { flaw: Flaw, proposal: Edit, refusal: Refusal? }
 
-pub type Chart { pub readonly canvas: Canvas, pub readonly findings: List<Finding> = [] }
+pub type Chart {
+  pub readonly canvas: Canvas,
+  pub readonly findings: List<Finding> = [],
+  pub readonly edit_count: Int = 0,
+}
 
 pub fn Chart.new(take drawn: Picture) -> Chart { Chart { canvas: Canvas(drawn) } }
 
@@ -21,6 +25,7 @@ pub fn Chart.treat(edit self, max_pixels: Int, of_size: fn(Int) -> List<Suggesti
       finding = Finding { flaw: each.flaw, proposal: each.proposal, refusal }
       if refusal is none {
         @findings.push(finding)
+        @edit_count += 1
         return each.proposal
       }
 
@@ -33,5 +38,3 @@ pub fn Chart.treat(edit self, max_pixels: Int, of_size: fn(Int) -> List<Suggesti
 }
 
 pub fn Chart.forget_rejections(edit self) { @findings.retain(finding => finding.refusal is none) }
-
-pub fn Chart.edit_count(self) -> Int { @findings.count(finding => finding.refusal is none) }

@@ -1,13 +1,14 @@
 // Examines a whole picture.
 import ./chart { Chart }
+import ./corners
 import ./picture { Picture }
 import ./steps
-import ./strokes
+import ./strokes { Stroke }
 
 // The search grows quickly with the size of an edit, and a larger one would hardly be local.
 pub type EditSize = Int where 1 <= it <= 6
 
-pub data Settings { max_pixels: EditSize = 3 }
+pub data Settings { max_pixels: EditSize = 3, cuts_square_corners: Bool = false }
 
 // One edit can make room for another, so this goes over the picture until a round changes nothing.
 // That has to happen, since each edit uses up a drawn pixel. The rejections are that last round's.
@@ -15,11 +16,17 @@ pub fn examine(take drawn: Picture, settings: Settings) -> Chart {
   var chart = Chart(drawn)
   loop {
     chart.forget_rejections()
-    edit_count = chart.edit_count()
-    for stroke in strokes.follow_all(chart.canvas.ink) {
-      steps.treat(edit chart, stroke, settings.max_pixels)
-    }
+    edit_count = chart.edit_count
+    for stroke in strokes.follow_all(chart.canvas.ink) { treat(edit chart, stroke, settings) }
 
-    if chart.edit_count() == edit_count { return chart }
+    if chart.edit_count == edit_count { return chart }
   }
+}
+
+// A stroke's steps mean little until its corners are right, so after an edit to those it's followed
+// again in the next round.
+fn treat(edit chart: Chart, stroke: Stroke, settings: Settings) {
+  edit_count = chart.edit_count
+  corners.treat(edit chart, stroke, settings.cuts_square_corners)
+  if chart.edit_count == edit_count { steps.treat(edit chart, stroke, settings.max_pixels) }
 }

@@ -23,9 +23,10 @@ pub fn changed(path: [Point], changes: [Change]) -> List<Point> {
   })
 }
 
-pub table Flaw | title: Str {
-  wobble       | "Wobble"
-  reversal     | "Reversal"
+pub table Flaw   | title: Str {
+  doubled_corner | "Doubled corner"
+  wobble         | "Wobble"
+  reversal       | "Reversal"
 }
 
 pub data Suggestion { flaw: Flaw, proposal: Edit }

@@ -13,6 +13,7 @@ import ./report
 data Options {
   file: cli.FileOrDash?,     // the image, or else standard input
   max_pixels: EditSize = 3,  // the most pixels that one edit may change
+  all_corners: Bool,         // treat the square corners of boxes as doubled too
 }
 
 Options is cli.Cli { file as "FILE" }
@@ -29,7 +30,8 @@ fn read_source(file: cli.FileOrDash?) -> Text {
 fn run(options: Options) {
   source = read_source(options.file) catch e { fail Failure.read_failed("{e}") }
   drawn = picture.parse(source) catch e { fail Failure.bad_picture(e.text()) }
-  chart = doctor.examine(drawn, Settings { max_pixels: options.max_pixels })
+  settings = Settings { max_pixels: options.max_pixels, cuts_square_corners: options.all_corners }
+  chart = doctor.examine(drawn, settings)
   io.with_stdout(add => add(report.report(chart))) catch e {
     fail Failure.write_failed("the report is incomplete: {e.text()}")
   }

@@ -62,6 +62,16 @@ test "--max-pixels limits the size of an edit" with scenarios {
   })
 }
 
+test "the corner of a box is erased only with --all-corners" with scenarios {
+  input = "###\n..#\n..#"
+  with_tool(() => {
+    expect run_command("", input: input).stdout.ends_with("No edits to suggest.\n")
+    printed = run_command("--all-corners", input: input).stdout
+    expect printed.contains("\nDoubled corner at (2,0)\n  erase (2,0)\n")
+    expect printed.ends_with("1 edit suggested, 0 rejected. 0 pixels to move, 1 to erase.\n")
+  })
+}
+
 test "a picture that can't be read" with scenarios {
   hint = "isn't a pixel (use # for ink, @ for locked ink, and . or a space for blank)"
   with_tool(() => {

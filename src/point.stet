@@ -32,3 +32,6 @@ pub fn Point.is_diagonal(self) -> Bool { @x != 0 and @y != 0 }
 pub fn Point.touches(self, other: Point) -> Bool {
   -1 <= @x - other.x <= 1 and -1 <= @y - other.y <= 1
 }
+
+// Is positive if `other` points clockwise from this direction, and negative if counterclockwise.
+pub fn Point.cross(self, other: Point) -> Int { @x * other.y - @y * other.x }

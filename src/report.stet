@@ -58,8 +58,12 @@ fn mark(drawn: Picture, pixel: Point) -> u8 {
 
 fn describe_finding(finding: Finding) -> Text {
   proposal = finding.proposal
-  change_of_steps = "steps {steps(proposal.path)} -> {steps(proposal.new_path())}"
-  heading = "{finding.flaw.title} at {proposal.changes[0].from}: {change_of_steps}\n"
+  detail = match finding.flaw {
+    :doubled_corner => ""
+    :wobble | :reversal => ": steps {steps(proposal.path)} -> {steps(proposal.new_path())}"
+  }
+
+  heading = "{finding.flaw.title} at {proposal.changes[0].from}{detail}\n"
   changes = proposal.changes.map(describe_change)
   match finding.refusal {
     none => heading + changes.map(change => "  {change}\n").join("")

@@ -1,10 +1,20 @@
 // Follows the thin strokes of a picture from one endpoint, junction or solid area to the next.
 import ./point { Point }
 import ./roles { links, role }
+import ./stairs { Span }
 
 // Each pixel touches the next. A ring is a loop that meets nothing else. It starts at the left of
 // its top row, goes clockwise, and has that pixel again as its last.
 pub data Stroke { pixels: List<Point>, is_ring: Bool } where pixels.size >= 2
+
+// Returns a path, and the span of it that has each of the stroke's pixels once. A ring's path goes
+// around three times, so that one can look ahead and behind from anywhere in that span.
+pub fn Stroke.unrolled(self) -> (List<Point>, Span) {
+  if not @is_ring { return (@pixels, Span { first: 0, last: @pixels.size - 1 }) }
+
+  lap = @pixels[..@pixels.size - 1]
+  (lap.repeat(3), Span { first: lap.size, last: 2 * lap.size - 1 })
+}
 
 // Returns the strokes in the reading order of their first pixels.
 pub fn follow_all(ink: Set<Point>) -> List<Stroke> {

@@ -1,0 +1,125 @@
+// Treats doubled corners, where a stroke goes around a corner that it should have cut:
+//
+//   ###..        ##...      ###..
+//   ..###   ->   ..###  or  ...##
+import ./chart { Chart }
+import ./edits { Change, Edit, Suggestion }
+import ./parts
+import ./point { Point }
+import ./ruler { is_straight }
+import ./stairs
+import ./strokes { Stroke }
+
+// A choice between two corners is judged on this many pixels of the stroke on each side.
+const context_pixels = 32
+
+data Corner { at: Int, pixel: Point, is_clockwise: Bool }
+
+// Corners that follow one another turn left and right by turns. Erasing either half cures them all.
+type Chain = List<Corner> where it.size > 0
+
+pub fn treat(edit chart: Chart, stroke: Stroke, cuts_square_corners: Bool) {
+  (path, own) = stroke.unrolled()
+  corners = find(path).filter(corner => {
+    cuts_square_corners or not is_square(chart.canvas.drawn.ink, path, corner.at)
+  })
+
+  chains = chained(corners).filter(chain => own.first <= chain[0].at <= own.last)
+  if chains.is_empty() { return }
+
+  // If the canvas refuses a chosen corner, the one beside it gets its turn.
+  chosen = choose(path, chains)
+  for corner in chains.flat_map(chain => chain).sorted_by(each => not chosen.has(each.pixel)) {
+    bend = path[corner.at - 1..=corner.at + 1]
+    if not bend.all(pixel => chart.canvas.ink.has(pixel)) { continue }
+
+    proposal = Edit { path: copy bend, changes: [Change { from: corner.pixel, to: none }] }
+    _ = chart.treat(1, _ => [Suggestion { flaw: :doubled_corner, proposal }])
+  }
+}
+
+fn find(path: [Point]) -> List<Corner> {
+  var corners = List<Corner>()
+  for at, pixel in path {
+    if not is_corner(path, at) { continue }
+    turn = pixel.minus(path[at - 1]).cross(path[at + 1].minus(pixel))
+    corners.push(Corner { at, pixel, is_clockwise: turn > 0 })
+  }
+
+  corners
+}
+
+// The pixels on either side of a corner touch each other, so the stroke doesn't need it.
+fn is_corner(path: [Point], at: Int) -> Bool {
+  0 < at < path.size - 1 and path[at - 1].touches(path[at + 1])
+}
+
+// The corner of a box has two more pixels in a line on each side. So has a tall step in a curve
+// that was drawn too heavily, but there the second of them is a doubled corner itself.
+fn is_square(ink: Set<Point>, path: [Point], at: Int) -> Bool {
+  has_long_arms(ink, path, at)
+    and [at - 2, at + 2].all(other => not is_corner(path, other) or has_long_arms(ink, path, other))
+}
+
+fn has_long_arms(ink: Set<Point>, path: [Point], at: Int) -> Bool {
+  [path[at - 1], path[at + 1]].all(arm => ink.has(arm.plus(arm.minus(path[at]))))
+}
+
+fn chained(corners: [Corner]) -> List<Chain> {
+  var chains = List<Chain>(), first = 0
+  for index, corner in corners {
+    if corners.get(index + 1)?.at == corner.at + 1 { continue }
+    chains.push(corners[first..=index])
+    first = index + 1
+  }
+
+  chains
+}
+
+// Chooses the pixels to erase. Taking the same side everywhere suits a line or a circle that was
+// drawn too heavily, so this starts from the better side, and then tries the other at each chain.
+fn choose(path: [Point], chains: [Chain]) -> Set<Point> {
+  first_side = chains[0][0].is_clockwise
+  plans =
+    [first_side, not first_side].map(side => Set.of(chains.flat_map(chain => half(chain, side))))
+  var chosen = if score(path, plans[1]) < score(path, plans[0]) { plans[1] } else { plans[0] }
+  for chain in chains.filter(each => each.size > 1) {
+    last = min(chain[chain.size - 1].at + context_pixels, path.size - 1)
+    context = path[max(chain[0].at - context_pixels, 0)..=last]
+    before = score(context, chosen)
+    switch_sides(edit chosen, chain)
+    if score(context, chosen) >= before { switch_sides(edit chosen, chain) }
+  }
+
+  chosen
+}
+
+fn half(chain: Chain, is_clockwise: Bool) -> List<Point> {
+  chain.filter(each => chain.size == 1 or each.is_clockwise == is_clockwise).map(each => each.pixel)
+}
+
+fn switch_sides(edit chosen: Set<Point>, chain: Chain) {
+  for corner in chain {
+    if not chosen.swap_remove(corner.pixel) { chosen.add(corner.pixel) }
+  }
+}
+
+// Lower is better: first the seams and sharp points that are left, then the stairs that aren't
+// straight, then the pixels erased, and last the roughness.
+fn score(path: [Point], erased: Set<Point>) -> (Int, Int, Int, Int) {
+  kept = path.filter(pixel => not erased.has(pixel))
+  var kinks = 0, curves = 0, roughness = 0
+  for at in 2..kept.size {
+    if stairs.is_sharp(kept[at - 2], kept[at - 1], kept[at]) { kinks += 1 }
+  }
+
+  for span in stairs.split(kept) {
+    stair = kept[span.first..=span.last]
+    kinks += parts.count(stair) - 1
+    if is_straight(stair) { continue }
+    curves += 1
+    roughness += stairs.roughness(stair)
+  }
+
+  (kinks, curves, path.size - kept.size, roughness)
+}
