@@ -77,12 +77,27 @@ fn chained(corners: [Corner]) -> List<Chain> {
 }
 
 // Chooses the pixels to erase. Taking the same side everywhere suits a line or a circle that was
-// drawn too heavily, so this starts from the better side, and then tries the other at each chain.
+// drawn too heavily, so this starts from each side in turn, and keeps the better result.
 fn choose(path: [Point], chains: [Chain]) -> Set<Point> {
   first_side = chains[0][0].is_clockwise
-  plans =
-    [first_side, not first_side].map(side => Set.of(chains.flat_map(chain => half(chain, side))))
-  var chosen = if score(path, plans[1]) < score(path, plans[0]) { plans[1] } else { plans[0] }
+  ordered = from_the_center(path, chains)
+  plans = [first_side, not first_side].map(side => improve(path, ordered, side))
+  if score(path, plans[1]) < score(path, plans[0]) { plans[1] } else { plans[0] }
+}
+
+// Each choice depends on those before it, so this order is the same for a drawing's mirror image.
+fn from_the_center(path: [Point], chains: [Chain]) -> List<Chain> {
+  (xs, ys) = (path.map(pixel => pixel.x).sorted(), path.map(pixel => pixel.y).sorted())
+  twice_center = Point { x: xs[0] + xs[xs.size - 1], y: ys[0] + ys[ys.size - 1] }
+  chains.sorted_by(chain => {
+    offset = chain[0].pixel.plus(chain[chain.size - 1].pixel).minus(twice_center)
+    (offset.x.abs(), offset.y.abs())
+  })
+}
+
+// Starts with one side of every chain, and takes the other side wherever that's better.
+fn improve(path: [Point], chains: [Chain], is_clockwise: Bool) -> Set<Point> {
+  var chosen = Set.of(chains.flat_map(chain => half(chain, is_clockwise)))
   for chain in chains.filter(each => each.size > 1) {
     last = min(chain[chain.size - 1].at + context_pixels, path.size - 1)
     context = path[max(chain[0].at - context_pixels, 0)..=last]

@@ -63,3 +63,29 @@ test "a true line is left alone" (a: u8, b: u8, phase: u8, size: u8, way: u8) {
   line = true_line(Int(min(a, b)), run, Int(phase) % run, 2 + Int(size) % 60)
   expect examined(drawing(oriented(line, Int(way)))).findings.is_empty()
 }
+
+// Returns the edge of a filled ellipse. A heavy one has every corner doubled.
+fn ellipse(half_width: Int, half_height: Int, is_heavy: Bool) -> List<Point> {
+  (a, b) = (2 * half_width + 1, 2 * half_height + 1)
+  var filled = Set<Point>()
+  for y in -half_height..=half_height {
+    for x in -half_width..=half_width {
+      if (2 * x * b).pow(2) + (2 * y * a).pow(2) <= (a * b).pow(2) {
+        filled.add(Point { x: x + half_width, y: y + half_height })
+      }
+    }
+  }
+
+  filled.keys().filter(pixel => pixel.neighbors().any(other => {
+    not filled.has(other) and (is_heavy or not other.minus(pixel).is_diagonal())
+  }))
+}
+
+test "a symmetric outline stays symmetric" {
+  (half_width, half_height, is_heavy) = each((25, 25, false), (26, 16, false), (20, 10, true))
+  chart = examined(drawing(ellipse(half_width, half_height, is_heavy)))
+  ink = chart.canvas.ink
+  expect chart.edit_count > 0
+  expect ink.all(pixel => ink.has(Point { x: 2 * half_width - pixel.x, y: pixel.y }))
+  expect ink.all(pixel => ink.has(Point { x: pixel.x, y: 2 * half_height - pixel.y }))
+}

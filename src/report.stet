@@ -60,7 +60,9 @@ fn describe_finding(finding: Finding) -> Text {
   proposal = finding.proposal
   detail = match finding.flaw {
     :doubled_corner => ""
-    :wobble | :reversal => ": steps {steps(proposal.path)} -> {steps(proposal.new_path())}"
+    :wobble | :reversal => {
+      ": steps {steps(downward(proposal.path))} -> {steps(downward(proposal.new_path()))}"
+    }
   }
 
   heading = "{finding.flaw.title} at {proposal.changes[0].from}{detail}\n"
@@ -69,6 +71,12 @@ fn describe_finding(finding: Finding) -> Text {
     none => heading + changes.map(change => "  {change}\n").join("")
     some(refusal) => "{heading}  rejected, as {refusal.reason}: {changes.join(", ")}\n"
   }
+}
+
+// An edit may have been found from either end, but it's always shown in reading order.
+fn downward(path: [Point]) -> List<Point> {
+  (first, last) = (path[0], path[path.size - 1])
+  if (first.y, first.x) <= (last.y, last.x) { path } else { path.reversed() }
 }
 
 fn describe_change(change: Change) -> Text {

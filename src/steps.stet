@@ -24,8 +24,9 @@ pub fn treat(edit chart: Chart, stroke: Stroke, max_pixels: Int) {
     head = held_pixels(sizes[0], stroke.is_ring or span.first > 0)
     tail = held_pixels(sizes[sizes.size - 1], stroke.is_ring or span.last < path.size - 1)
 
-    // Going downward makes the left and right halves of a symmetric drawing come out alike.
-    if stair[0].y <= stair[stair.size - 1].y {
+    // The steps decide which end to start from, so that mirror images are treated alike.
+    steps = stairs.flatnesses(stair)
+    if steps >= steps.reversed() {
       treat_stair(edit chart, stair, head, tail, max_pixels)
     } else {
       treat_stair(edit chart, stair.reversed(), tail, head, max_pixels)
