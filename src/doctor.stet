@@ -1,4 +1,5 @@
 // Examines a whole picture.
+import ./bumps
 import ./chart { Chart }
 import ./corners
 import ./picture { Picture }
@@ -23,10 +24,11 @@ pub fn examine(take drawn: Picture, settings: Settings) -> Chart {
   }
 }
 
-// A stroke's steps mean little until its corners are right, so after an edit to those it's followed
-// again in the next round.
+// A stroke's steps mean little until its corners and bumps are gone, so after an edit to those it's
+// followed again in the next round.
 fn treat(edit chart: Chart, stroke: Stroke, settings: Settings) {
   edit_count = chart.edit_count
   corners.treat(edit chart, stroke, settings.cuts_square_corners)
+  if chart.edit_count == edit_count { bumps.treat(edit chart, stroke, settings.max_pixels) }
   if chart.edit_count == edit_count { steps.treat(edit chart, stroke, settings.max_pixels) }
 }
