@@ -12,26 +12,52 @@ import ./report
 // steps and doubled corners. In the image, # is ink, @ is locked ink, and . or a space is blank.
 data Options {
   file: cli.FileOrDash?,     // the image, or else standard input
+  out: cli.File?,            // save a cleaned copy of the image here
   max_pixels: EditSize = 3,  // the most pixels that one edit may change
   all_corners: Bool,         // treat the square corners of boxes as doubled too
 }
 
-Options is cli.Cli { file as "FILE" }
+Options is cli.Cli { file as "FILE", out as "-o --out" }
 
-// The ways that a run can fail. Each one holds the message for the user.
-type Failure = bad_picture(Text) | read_failed(Text) | write_failed(Text)
+// The ways that a run can fail. A Text is the message for the user.
+type Failure = bad_picture(Text) | read_failed(Text) | write_failed(Text) | would_overwrite
 
-fn read_source(file: cli.FileOrDash?) -> Text {
-  path = if file is some(named) { named.path() } else { none }
-  reader = io.reader_or_stdin(path)
-  reader.read_all().into_text_lossy()
+// `stat` tells which file the text came from, unless it came from a pipe or a terminal.
+data Source { text: Text, stat: io.Stat? }
+
+fn read_source(file: cli.FileOrDash?) -> Source {
+  if file is some(named) and named.path() is some(path) {
+    reader = io.reader(path)
+    return Source { text: reader.read_all().into_text_lossy(), stat: io.stat(path) }
+  }
+
+  redirected = io.open_stdin()
+    else return Source { text: io.read_stdin().into_text_lossy(), stat: none }
+
+  Source { text: redirected.read_all().into_text_lossy(), stat: redirected.stat() }
+}
+
+fn is_source(path: Path, source: Source) -> Bool {
+  source.stat is some(original) and io.stat(path) is some(other) and original.is_same_file(other)
+}
+
+fn save_copy(path: Path, source: Source, cleaned: [u8]) {
+  if is_source(path, source) { fail Failure.would_overwrite }
+  io.save_or_print(path, add => add(cleaned))
 }
 
 fn run(options: Options) {
   source = read_source(options.file) catch e { fail Failure.read_failed("{e}") }
-  drawn = picture.parse(source) catch e { fail Failure.bad_picture(e.text()) }
+  drawn = picture.parse(source.text) catch e { fail Failure.bad_picture(e.text()) }
   settings = Settings { max_pixels: options.max_pixels, cuts_square_corners: options.all_corners }
   chart = doctor.examine(drawn, settings)
+
+  // The copy comes first, so that it's still saved if the report is piped to `head`.
+  if options.out is some(out) {
+    cleaned = picture.rewrite(source.text, chart.canvas.ink)
+    save_copy(out.path(), source, cleaned) catch io.Error(e) { fail Failure.write_failed("{e}") }
+  }
+
   io.with_stdout(add => add(report.report(chart))) catch e {
     fail Failure.write_failed("the report is incomplete: {e.text()}")
   }
@@ -47,6 +73,7 @@ fn main() -> u8 {
     return match failure {
       :bad_picture(message) => report_error(1, message)
       :read_failed(message) => report_error(2, message)
+      :would_overwrite => report_error(2, "--out is the image itself, so choose another name")
       :write_failed(message) => report_error(3, message)
     }
   }

@@ -1,5 +1,5 @@
 // These tests run the real main on a simulated machine.
-import server/scenarios { CommandResult, run_command }
+import server/scenarios { CommandResult, check_all_or_nothing, read_file, run_command, write_file }
 
 const sketch = """
   ##..........
@@ -81,5 +81,37 @@ test "a picture that can't be read" with scenarios {
       == CommandResult { exit_code: 1, stderr: "line-doctor: line 2, column 1: U+0009 {hint}\n" }
     expect run_command("x")
       == CommandResult { exit_code: 2, stderr: "line-doctor: \"x\": no such file or folder\n" }
+  })
+}
+
+test "--out saves a cleaned copy, which needs nothing more" with scenarios {
+  with_tool(() => {
+    expect run_command("in -o clean") == run_command("in")
+    expect read_file("clean") == sketch.replace("..###.......\n.....#", "..##........\n....##")
+    expect run_command("clean").stdout.ends_with("No edits to suggest.\n")
+  })
+}
+
+test "the image itself is never overwritten" with scenarios {
+  message = "line-doctor: --out is the image itself, so choose another name\n"
+  with_tool(() => {
+    expect run_command("in -o {each("in", "./in")}")
+      == CommandResult { exit_code: 2, stderr: message }
+    expect read_file("in") == sketch
+  })
+}
+
+test "a copy that can't be saved is an error, and a bad picture saves none" with scenarios {
+  with_tool(() => {
+    expect run_command("in -o missing/clean").exit_code == 3
+    expect run_command("-o clean", input: "#?").exit_code == 1
+    expect read_file("clean") is none
+  })
+}
+
+test "whatever fails, the copy is the old one or the whole new one" with scenarios {
+  with_tool(() => {
+    write_file("clean", "##")
+    check_all_or_nothing("in -o clean")
   })
 }

@@ -37,3 +37,28 @@ pub BadPixel is Shown {
       + "and . or a space for blank)"
   }
 }
+
+// Returns the text that `source` was, with `ink` in place of its own. Every other byte stays as it
+// was, so that a diff of the two files shows only the edits. Locked pixels have to be in `ink`.
+pub fn rewrite(source: Str, ink: Set<Point>) -> List<u8> {
+  blank: u8 = if source.has('.') { '.' } else { ' ' }
+  lines = source.split('\n').list()
+  var rows = lines.map(line => copy line.trim_suffix("\r").bytes)
+  for y, edit row in rows {
+    for x, edit symbol in row {
+      if symbol == '#' and not ink.has(Point { x, y }) { symbol = blank }
+    }
+  }
+
+  for pixel in ink {
+    edit row = rows[pixel.y]
+    row.grow_to(pixel.x + 1, blank)
+    if row[pixel.x] != '@' { row[pixel.x] = '#' }
+  }
+
+  for y, line in lines {
+    if line.ends_with("\r") { rows[y].push('\r') }
+  }
+
+  rows.join("\n")
+}

@@ -18,9 +18,28 @@ expect_text() {
   grep -qF -- "$2" "$1" || { echo "expected '$2' in $1, but got: $(cat "$1")"; exit 1; }
 }
 
-printf '##..\n..##\n' > in
-expect_exit 0 "$PROGRAM" in
-expect_text out '0123'
+printf '##\n..###\n.....#\n......##\n........##\n' > in
+printf '##\n..##.\n....##\n......##\n........##\n' > expected
+expect_exit 0 "$PROGRAM" in -o clean
+expect_text out 'move (4,1) to (4,2)'
+diff expected clean
+
+expect_exit 0 "$PROGRAM" -o redirected < in
+diff expected redirected
+cat in | "$PROGRAM" -o piped > out
+diff expected piped
+
+# The image is safe under any other name, and when it comes in as standard input.
+cp in original
+ln -s in symbolic
+ln in hard
+for name in in symbolic hard; do
+  expect_exit 2 "$PROGRAM" in -o "$name"
+  expect_text err 'is the image itself'
+  expect_exit 2 "$PROGRAM" -o "$name" < in
+  expect_text err 'is the image itself'
+done
+diff original in
 
 expect_exit 2 "$PROGRAM" missing
 expect_text err 'no such file or folder'
