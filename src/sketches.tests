@@ -1,4 +1,5 @@
 // Short ways to draw in a test.
+import random
 import ./picture { Picture }
 import ./point { Point }
 import ./stairs
@@ -65,4 +66,21 @@ pub fn drawing(pixels: [Point]) -> Text {
   }
 
   rows.map(row => row.utf8_lossy()).join("/")
+}
+
+// Draws a few shaky pen strokes that cross one another, and locks some of their pixels.
+pub fn doodle(seed: Int, size: Int, stroke_count: Int) -> Text {
+  var rng = random.new(seed), rows = List.filled(size, List.filled(size, u8('.')))
+  for _ in 0..stroke_count {
+    var pen = Point { x: rng.below(size), y: rng.below(size) }, heading = 8 + rng.below(8)
+    for _ in 0..2 * size {
+      if not (0 <= pen.x < size and 0 <= pen.y < size) { break }
+      rows[pen.y][pen.x] = if rng.below(12) == 0 { '@' } else { '#' }
+      if rng.below(12) == 0 { heading += 1 }
+      shake = if rng.below(10) == 0 { rng.between(-1, 2) } else { rng.below(2) }
+      pen = pen.neighbors()[(heading + shake) % 8]
+    }
+  }
+
+  rows.map(row => row.utf8_lossy()).join("\n")
 }

@@ -1,0 +1,87 @@
+// These tests hold the printed report and the cleaned copy to the rules in NOTES.md. They read both
+// as a user would.
+import ./doctor { Settings }
+import ./shapes { expect_same_shape }
+import ./sketches { doodle, sketch }
+
+fn whole_numbers(line: Str) -> List<Int> {
+  spaced = line.bytes.map(byte => if byte.is_digit() or byte == '-' { byte } else { u8(' ') })
+  spaced.words().filter_map(word => word.to_int())
+}
+
+// Makes the listed edits by hand.
+fn replayed(drawn: Set<Point>, printed: Str) -> Set<Point> {
+  var ink = copy drawn
+  for line in printed.lines() {
+    if not line.starts_with("  move ") and not line.starts_with("  erase ") { continue }
+
+    numbers = whole_numbers(line)
+    from = Point { x: numbers[0], y: numbers[1] }
+    expect drawn.has(from) and ink.swap_remove(from)
+    if numbers is [_, _, x, y] {
+      expect (x - from.x).abs() + (y - from.y).abs() == 1
+      expect not drawn.has(Point { x, y }) and ink.add(Point { x, y })
+    }
+  }
+
+  ink
+}
+
+// A run's line reads "(0,0) to (5,2): slope 1/3, steps 2 3 1, line -1 <= 1x - 3y < 2". Each row or
+// column between its ends has to hold exactly one pixel of that line, and that pixel has to be ink.
+fn expect_true_runs(drawn: Set<Point>, printed: Str) {
+  for line in printed.lines().filter(each => each.contains(": slope ")) {
+    numbers = whole_numbers(line)
+    [x0, y0, x1, y1, rise, run, ..] = numbers else panic("a run has ends and a slope")
+    [low, a, b, high] = numbers.last_items(4) else panic("a run has a line")
+    expect (a, b, high - low) == (rise, run, max(rise.abs(), run))
+
+    var size = 0
+    for y in min(y0, y1)..=max(y0, y1) {
+      for x in min(x0, x1)..=max(x0, x1) {
+        if not (low <= a * x - b * y < high) { continue }
+        expect drawn.has(Point { x, y })
+        size += 1
+      }
+    }
+
+    expect size == max((x1 - x0).abs(), (y1 - y0).abs()) + 1
+    expect size == numbers[6..numbers.size - 4].sum()
+  }
+}
+
+// Returns how many edits were made.
+fn expect_rules_hold(source: Str, settings: Settings) -> Int {
+  drawn = sketch(source)
+  chart = doctor.examine(drawn, settings)
+  printed = report(chart)
+  cleaned = sketch(picture.rewrite(source, chart.canvas.ink).utf8_lossy())
+
+  expect_true_runs(drawn.ink, printed)
+  expect cleaned.ink == replayed(drawn.ink, printed)
+  expect cleaned.locked == drawn.locked
+  expect_same_shape(drawn.ink, cleaned.ink)
+  expect landmarks(cleaned.ink) == landmarks(drawn.ink)
+  expect strokes.follow_all(cleaned.ink).size == strokes.follow_all(drawn.ink).size
+  expect chart.findings.all(each => each.proposal.changes.size <= settings.max_pixels)
+  chart.edit_count
+}
+
+fn landmarks(ink: Set<Point>) -> Set<Point> { ink.filter(pixel => role(ink, pixel) is not :middle) }
+
+test "the rules hold for any doodle" (seed: u32, settings: Settings) {
+  _ = expect_rules_hold(doodle(Int(seed), 20, 3), settings)
+}
+
+test "the rules hold for doodles that need many edits" {
+  var edit_count = 0
+  for seed in 0..20 {
+    edit_count += expect_rules_hold(doodle(seed, 32, 4), Settings {})
+  }
+
+  expect edit_count >= 40
+}
+
+test "an empty picture" {
+  expect report(doctor.examine(sketch(""), Settings {})).ends_with("\nNo edits to suggest.\n")
+}
