@@ -2,10 +2,18 @@
 // is safe, so a mistake in them can't damage the drawing.
 import ./edits { Change, Edit }
 import ./picture { Picture }
-import ./point { Point }
-import ./roles { role }
+import ./point { Point, are_close }
+import ./roles { is_endpoint, is_junction, role }
 
 pub type Canvas { pub readonly drawn: Picture, pub readonly ink: Set<Point> }
+  // Endpoints, junctions and locked pixels stay where they were drawn.
+  claim every pixel in @drawn.ink {
+    if @drawn.locked.has(pixel)
+        or is_endpoint(@drawn.ink, pixel)
+        or is_junction(@drawn.ink, pixel) {
+      @ink.has(pixel)
+    }
+  }
 
 pub table Refusal | reason: Str {
   locked          | "it would move a locked pixel"
@@ -23,6 +31,19 @@ pub fn Canvas.apply(edit self, proposal: Edit) -> Refusal? {
   require proposal.path.all(pixel => @ink.has(pixel))
   require proposal.changes.all(change => proposal.path.has(change.from) and is_short(change))
 
+  // The ink changes by exactly the listed pixels, or not at all.
+  claim identical(@drawn, old @drawn)
+  claim if result is not none { identical(@ink, old @ink) }
+  claim if result is none { is_redrawn(old @ink, proposal.changes, @ink) }
+
+  // A pixel moves only from where it was drawn, and by one cell, to where none was drawn.
+  claim if result is none {
+    every change in proposal.changes {
+      @drawn.ink.has(change.from)
+        and if change.to is some(to) { are_close(change.from, to) and not @drawn.ink.has(to) }
+    }
+  }
+
   if @refusal(proposal) is some(refusal) { return refusal }
   redraw(edit @ink, proposal)
   none
@@ -30,7 +51,17 @@ pub fn Canvas.apply(edit self, proposal: Edit) -> Refusal? {
 
 fn is_short(change: Change) -> Bool { change.from.touches(change.to else change.from) }
 
+pub spec fn is_redrawn(before: Set<Point>, changes: [Change], after: Set<Point>) -> Bool {
+  every pixel: Point {
+    is_taken = any change in changes { change.from == pixel }
+    is_put = any change in changes { change.to == pixel }
+    after.has(pixel) == (is_put or (before.has(pixel) and not is_taken))
+  }
+}
+
 fn redraw(edit ink: Set<Point>, proposal: Edit) {
+  claim is_redrawn(old ink, proposal.changes, ink)
+
   for pixel in proposal.erased() { ink.swap_remove(pixel) }
   for pixel in proposal.added() { ink.add(pixel) }
 }
