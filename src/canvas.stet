@@ -1,5 +1,8 @@
 // The picture as it's being cleaned. Other modules propose edits, and this one decides whether each
 // is safe, so a mistake in them can't damage the drawing.
+import ./connection {
+  adds_only_along, changes_no_connection, is_beside, is_unbroken, keeps_connections,
+}
 import ./edits { Change, Edit }
 import ./picture { Picture }
 import ./point { Point, are_close }
@@ -14,6 +17,10 @@ pub type Canvas { pub readonly drawn: Picture, pub readonly ink: Set<Point> }
       @ink.has(pixel)
     }
   }
+
+  // Nothing is broken or joined: two drawn pixels that are still there are connected just if they
+  // were in the drawing.
+  claim keeps_connections(@drawn.ink, @ink)
 
 pub table Refusal | reason: Str {
   locked          | "it would move a locked pixel"
@@ -45,7 +52,11 @@ pub fn Canvas.apply(edit self, proposal: Edit) -> Refusal? {
   }
 
   if @refusal(proposal) is some(refusal) { return refusal }
+  spec before = @ink
   redraw(edit @ink, proposal)
+  prove adds_only_along(before, @ink, proposal.path)
+  prove adds_only_along(@ink, before, proposal.new_path())
+  proof changes_no_connection(before, @ink, proposal.path, proposal.new_path())
   none
 }
 
@@ -61,6 +72,11 @@ pub spec fn is_redrawn(before: Set<Point>, changes: [Change], after: Set<Point>)
 
 fn redraw(edit ink: Set<Point>, proposal: Edit) {
   claim is_redrawn(old ink, proposal.changes, ink)
+  claim every pixel: Point {
+    ink.has(pixel)
+      == (proposal.added().has(pixel)
+        or ((old ink).has(pixel) and not proposal.erased().has(pixel)))
+  }
 
   for pixel in proposal.erased() { ink.swap_remove(pixel) }
   for pixel in proposal.added() { ink.add(pixel) }
@@ -76,26 +92,35 @@ fn Canvas.refusal(self, proposal: Edit) -> Refusal? {
   if added.any(pixel => @drawn.ink.has(pixel)) { return :already_edited }
 
   // The ink around a new pixel was connected before, and that around an erased one still will be.
-  if not holds_together(proposal.path, kept_around(@ink, erased, added)) { return :joins }
-  if not holds_together(proposal.new_path(), kept_around(@ink, erased, erased)) { return :breaks }
+  if not holds_together(proposal.path, added, @ink, erased) { return :joins }
+  if not holds_together(proposal.new_path(), erased, @ink, erased) { return :breaks }
   if not keeps_roles(@ink, proposal) { return :reshapes }
   none
 }
 
-// Returns the ink that touches any of `centers` and isn't about to be erased.
-fn kept_around(ink: Set<Point>, erased: [Point], centers: [Point]) -> List<Point> {
-  around(centers).filter(pixel => ink.has(pixel) and not erased.has(pixel))
-}
+// Returns true if the path has no gap, and touches all the ink around `centers` that's staying.
+fn holds_together(path: [Point], centers: [Point], ink: Set<Point>, erased: [Point]) -> Bool {
+  claim if result { is_unbroken(path) }
+  claim if result {
+    every center in centers {
+      every other: Point {
+        if other != center
+            and are_close(center, other)
+            and ink.has(other)
+            and not erased.has(other) {
+          is_beside(path, other)
+        }
+      }
+    }
+  }
 
-fn around(centers: [Point]) -> List<Point> { centers.flat_map(center => center.neighbors().list()) }
-
-// Returns true if the path has no gap, and each of the other pixels touches it.
-fn holds_together(path: [Point], others: [Point]) -> Bool {
   for at in 1..path.size {
     if not path[at - 1].touches(path[at]) { return false }
   }
 
-  others.all(other => path.any(pixel => pixel.touches(other)))
+  centers.all(center => center.neighbors().all(other => {
+    not ink.has(other) or erased.has(other) or path.any(pixel => pixel.touches(other))
+  }))
 }
 
 // Ink can stay connected and still be spoiled, as when a stroke comes to touch another arm of its
@@ -110,3 +135,5 @@ fn keeps_roles(ink: Set<Point>, proposal: Edit) -> Bool {
       or role(patch, pixel) == if ink.has(pixel) { role(ink, pixel) } else { :middle }
   })
 }
+
+fn around(centers: [Point]) -> List<Point> { centers.flat_map(center => center.neighbors().list()) }
