@@ -55,6 +55,8 @@ pub fn Canvas.apply(edit self, proposal: Edit) -> Refusal? {
   spec before = @ink
   redraw(edit @ink, proposal)
   prove adds_only_along(before, @ink, proposal.path)
+
+  // Seen backward, the edit adds the erased pixels along the new path.
   prove adds_only_along(@ink, before, proposal.new_path())
   proof changes_no_connection(before, @ink, proposal.path, proposal.new_path())
   none

@@ -69,6 +69,8 @@ pub proof fn changes_no_connection(
     }
   } by {
     if are_connected(after, a, b) { connects_nothing_new(before, after, path, a, b) }
+
+    // A break is a join, seen backward.
     if are_connected(before, a, b) { connects_nothing_new(after, before, new_path, a, b) }
   }
 }
@@ -115,9 +117,7 @@ proof fn cut_carries_over(
   require adds_only_along(base, other, path), is_clean_cut(base, side)
   claim is_clean_cut(other, carried(base, other, path, side))
 
-  prove every at in 0..path.size { side.has(path[at]) == side.has(path[0]) } by {
-    path_is_on_one_side(base, path, side, at)
-  }
+  prove every at in 0..path.size { side.has(path[at]) == side.has(path[0]) }
 }
 
 proof fn path_is_on_one_side(ink: Set<Point>, path: [Point], side: SpecSet<Point>, at: Int) {
