@@ -1,0 +1,62 @@
+#!/usr/bin/env python3
+"""Runs the built program on 1024 by 1024 pictures, and checks each cleaned copy against the report."""
+import os
+import random
+import re
+import subprocess
+
+SIZE = 1024
+random.seed(1)
+
+
+def noise():
+    return {(x, y) for y in range(SIZE) for x in range(SIZE) if random.random() < 0.3}
+
+
+def shaky_lines():
+    ink = set()
+    for start in range(-SIZE, SIZE, 16):
+        y = start
+        for x in range(SIZE):
+            if random.random() < 0.4:
+                if random.random() < 0.2:
+                    ink.add((x, y))  # This doubles the corner.
+                y += 1
+            ink.add((x, y))
+    return {(x, y) for x, y in ink if 0 <= y < SIZE}
+
+
+def piece_count(ink):
+    left, count = set(ink), 0
+    while left:
+        count += 1
+        waiting = [left.pop()]
+        while waiting:
+            x, y = waiting.pop()
+            near = left & {(x + dx, y + dy) for dx in (-1, 0, 1) for dy in (-1, 0, 1)}
+            left -= near
+            waiting.extend(near)
+    return count
+
+
+def as_text(ink):
+    rows = ("".join("#" if (x, y) in ink else "." for x in range(SIZE)) for y in range(SIZE))
+    return "\n".join(rows) + "\n"
+
+
+for drawn in (noise(), shaky_lines()):
+    with open("in", "w") as file:
+        file.write(as_text(drawn))
+    report = subprocess.check_output([os.environ["PROGRAM"], "in", "-o", "clean"], text=True)
+
+    edits = re.findall(r"^  (?:move|erase) \((\d+),(\d+)\)(?: to \((\d+),(\d+)\))?$", report, re.M)
+    assert len(edits) > 1000, len(edits)
+    cleaned = set(drawn)
+    for x, y, new_x, new_y in edits:
+        cleaned.remove((int(x), int(y)))
+        if new_x:
+            cleaned.add((int(new_x), int(new_y)))
+
+    with open("clean") as file:
+        assert file.read() == as_text(cleaned), "the copy isn't what the report lists"
+    assert piece_count(cleaned) == piece_count(drawn), "a stroke was broken or joined"
