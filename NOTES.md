@@ -15,3 +15,15 @@ SPEC.md is a short brief, so these were decided without the owner.
 5. A line that is already exactly straight is left alone.
 6. No pixel ends up more than one cell from where I drew it.
 7. My own file is never overwritten.
+
+## Other rules
+- Pixels that share a side or a corner are connected. A stroke goes around a corner and not across it where it could do either, so a doubled corner isn't a junction.
+- Ink in a filled square of four pixels is solid. Strokes end there, and it's never edited.
+- The runs in the report are those of the picture as it was drawn. Neighboring runs share a pixel, and a closed loop's begin at the left of its top row.
+- A corner is square, and kept, if two more pixels are in line with it on each side, unless the second of them is a doubled corner itself.
+- These are taken as deliberate: an S curve whose steps change at least twice on each side (3 2 1 2 3), a diagonal between two parallel lines (4 1 1 4), a sharp point, and the step at the top of an arch.
+- A true line's repeating steps (2 3 2 3 2 3) aren't reversals, even where it runs into a curve.
+- The first and last steps of a line or a curve may be cut short without being a flaw.
+- A bump is flattened only if the stroke is straight for three pixels more than its width on each side. Where the stroke ends or turns a square corner sooner, one more than its width will do.
+- No cell changes twice in one run of the command. An edit that would need that is listed as rejected, so a second run on a very rough stroke may find more.
+- The cleaned copy keeps the image's line endings and row lengths, except that a row grows if a pixel moves past its end. A new blank is a dot if the image has any, or else a space.

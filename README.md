@@ -1,3 +1,86 @@
 # Pixel Art Line Doctor
 
 A command that finds the exactly straight runs in a text image's one-pixel strokes, and suggests the smallest local edits for uneven stair steps and doubled corners.
+
+    stet build -o tmp/line-doctor
+    tmp/line-doctor examples/hill.txt -o tmp/clean.txt
+
+In the image, each character is a pixel: `#` is ink, `@` is ink that's locked in place, and `.` or a space is blank. With no file, it reads standard input. It prints a marked image, each stroke's straight runs, and every pixel to move:
+
+       0         10        20        30
+       0123456789012345678901234567890123
+     0 ..................#####...........
+     1 ..............####.....####.......
+     2 ...........+##.............##.....
+     3 .........##-................-##...
+     4 ........#......................#..
+     5 .......#........................#.
+     6 ......#..........................@
+     7 .....#...........................#
+     8 ....#............................#
+     9 ...#J##########+##################
+    10 .##............-..................
+    11 E.................................
+
+    # stroke   E endpoint   J junction   % solid   @ locked
+    - take this pixel away   + put one here   ! its edit was rejected
+
+    [the first stroke's ten runs are left out here]
+
+    Stroke 2: (4,9) to (0,11), 5 pixels in 1 straight run
+      (4,9) to (0,11): slope -1/2, steps 2 2 1, line -22 <= -1x - 2y < -20
+
+    Doubled corner at (28,3)
+      erase (28,3)
+    Wobble at (15,10): steps 4 1 4 -> 9
+      move (15,10) to (15,9)
+    Reversal at (11,3): steps 4 2 3 1 -> 4 3 2 1
+      move (11,3) to (11,2)
+
+    3 edits suggested, 0 rejected. 2 pixels to move, 1 to erase.
+
+Positions are (x,y) from (0,0) at the top left, so a positive slope goes down to the right. Steps are counted in pixels. Every pixel of a run satisfies its `line`, which is one pixel thick.
+
+| Option | What it does |
+|-|-|
+| `-o`, `--out PATH` | Saves a cleaned copy, in which only the listed pixels differ. It can't be the image itself. |
+| `--max-pixels N` | Sets the most pixels that one edit may change, from 1 to 6. The default is 3. |
+| `--all-corners` | Treats the square corners of boxes as doubled too. |
+
+It exits with 0 whether or not it finds flaws, with 1 if the image has an unknown character, with 2 for a wrong option or an unreadable file, and with 3 if it can't write. A picture of 1024 by 1024 takes about two seconds.
+
+## What it looks for
+- A **doubled corner** is a pixel that a stroke doesn't need, since those on each side of it touch.
+- A **wobble** spoils a straight part, as in the steps 2 3 1 2, or a pixel that sticks out of a row. The steps 2 3 2 3 are a true line, and are left alone.
+- A **reversal** is a step that's out of order in a curve, as in 5 3 4 2 1.
+
+Each flaw gets the smallest edit that's safe. If none is, the smallest is listed as rejected, with the reason. The edits are made one flaw at a time, so their total may not be the least possible. NOTES.md says which shapes are taken as deliberate.
+
+## What's proved
+Whatever edits are proposed, for any picture:
+- No endpoint, junction or locked pixel is moved or erased.
+- Nothing is broken or joined: two pixels that stay where they were drawn are connected afterward exactly if they were before.
+- An edit changes just the pixels that it lists, and a rejected one changes none.
+- A pixel moves only from where it was drawn, by one cell, to a cell that was drawn blank.
+
+These are about the picture in memory. Reading it, printing the report and writing the copy are only tested.
+
+## What's checked as it runs
+Every pixel of a run is checked against the run's line before it's called straight, and it's proved that no run skips that check.
+
+## What's only tested
+- That every straight run is recognized, with its smallest slope terms. This is compared with trying all slopes on short paths.
+- That no edit closes a loop between strokes that already meet somewhere else, opens one, or makes a new junction.
+- Finding the flaws, that no smaller edit was missed, and that a true line is left alone.
+- That the printed edits, made by hand, give the cleaned copy, and that the image itself is never overwritten.
+
+## The code
+| In src/ | What it does |
+|-|-|
+| main, picture, report | The command line, the text image, and what's printed |
+| roles, strokes | Find endpoints and junctions, and follow the strokes between them |
+| ruler, runs | Recognize digital straight segments, and break a stroke into the fewest |
+| stairs, parts, intent | Measure steps, and find where they stop being even |
+| corners, bumps, steps, mends | Propose edits |
+| canvas, connection | Accept or refuse each edit, with the proofs |
+| doctor, chart | Go over the picture, and record the findings |

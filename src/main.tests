@@ -115,3 +115,22 @@ test "whatever fails, the copy is the old one or the whole new one" with scenari
     check_all_or_nothing("in -o clean")
   })
 }
+
+const hill: [u8] = embed "../examples/hill.txt"
+
+test "the example in README.md has a flaw of each kind" with scenarios {
+  findings = """
+    Doubled corner at (28,3)
+      erase (28,3)
+    Wobble at (15,10): steps 4 1 4 -> 9
+      move (15,10) to (15,9)
+    Reversal at (11,3): steps 4 2 3 1 -> 4 3 2 1
+      move (11,3) to (11,2)
+
+    3 edits suggested, 0 rejected. 2 pixels to move, 1 to erase.
+
+    """
+  with_tool(() => {
+    expect run_command("", input: hill).stdout.ends_with(findings)
+  })
+}

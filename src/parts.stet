@@ -88,6 +88,8 @@ pub fn count(stair: [Point]) -> Int { boundaries(stair).size - 1 }
 pub data Seam { first: Int, shared_first: Int, shared_last: Int, last: Int }
 
 pub fn seams(stair: [Point]) -> List<Seam> {
+  require stair.size >= 2
+
   latest = boundaries(stair)
   earliest = boundaries(stair.reversed()).reversed().map(at => stair.size - 1 - at)
   List.filled_by(latest.size - 2, at => Seam {

@@ -39,7 +39,8 @@ pub BadPixel is Shown {
 }
 
 // Returns the text that `source` was, with `ink` in place of its own. Every other byte stays as it
-// was, so that a diff of the two files shows only the edits. Locked pixels have to be in `ink`.
+// was, so that a diff of the two files shows only the edits. `ink` has to have the locked pixels,
+// and to stay within the picture's rows.
 pub fn rewrite(source: Str, ink: Set<Point>) -> List<u8> {
   blank: u8 = if source.has('.') { '.' } else { ' ' }
   lines = source.split('\n').list()
