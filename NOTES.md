@@ -3,7 +3,7 @@
 ## Open questions
 SPEC.md is a short brief, so these were decided without the owner.
 
-- **What is a text image?** One character for each pixel, and one color of ink: `#` is ink, `@` is locked ink, and `.` or a space is blank. Any other character is an error, not a guess.
+- **What is a text image?** One character for each pixel, and one color of ink: `#` is ink, `@` is locked ink, and `.` or a space is blank. A byte order mark at the start is skipped. Any other character is an error, not a guess.
 - **Is the corner of a box a doubled corner?** Not unless the user asks, since boxes are nearly always meant.
 - **How large can a local edit be?** Three pixels, unless the user asks for another number. A bend that would take more is taken as meant, and isn't reported.
 
@@ -26,4 +26,4 @@ SPEC.md is a short brief, so these were decided without the owner.
 - The first and last steps of a line or a curve may be cut short without being a flaw.
 - A bump is flattened only if the stroke is straight for three pixels more than its width on each side. Where the stroke ends or turns a square corner sooner, one more than its width will do.
 - No cell changes twice in one run of the command. An edit that would need that is listed as rejected, so a second run on a very rough stroke may find more.
-- The cleaned copy keeps the image's line endings and row lengths, except that a row grows if a pixel moves past its end. A new blank is a dot if the image has any, or else a space.
+- The cleaned copy keeps the image's byte order mark, line endings and row lengths, except that a row grows if a pixel moves past its end. A new blank is a dot if the image has any, or else a space.

@@ -92,6 +92,16 @@ test "--out saves a cleaned copy, which needs nothing more" with scenarios {
   })
 }
 
+test "a byte order mark changes nothing in the report, and stays in the copy" with scenarios {
+  with_tool(() => {
+    write_file("marked", "\u{feff}{sketch}")
+    expect run_command("marked -o marked-clean") == run_command("in -o clean")
+    expect run_command("-o piped-clean", input: "\u{feff}{sketch}") == run_command("in")
+    expected = "\u{feff}{read_file("clean") else ""}"
+    expect read_file("marked-clean") == expected and read_file("piped-clean") == expected
+  })
+}
+
 test "the image itself is never overwritten" with scenarios {
   message = "line-doctor: --out is the image itself, so choose another name\n"
   with_tool(() => {

@@ -1,6 +1,9 @@
 // The text image: one line for each row, and one character for each pixel.
 import ./point { Point }
 
+// Some editors begin a file with this. It isn't a pixel, and `lines` leaves it out.
+const byte_order_mark = "\u{feff}"
+
 pub type Picture {
   pub readonly ink: Set<Point>,  // in reading order
   pub readonly locked: Set<Point>,
@@ -43,7 +46,8 @@ pub BadPixel is Shown {
 // and to stay within the picture's rows.
 pub fn rewrite(source: Str, ink: Set<Point>) -> List<u8> {
   blank: u8 = if source.has('.') { '.' } else { ' ' }
-  lines = source.split('\n').list()
+  mark = if source.starts_with(byte_order_mark) { byte_order_mark } else { "" }
+  lines = source[mark.size..].split('\n').list()
   var rows = lines.map(line => copy line.trim_suffix("\r").bytes)
   for y, edit row in rows {
     for x, edit symbol in row {
@@ -61,5 +65,5 @@ pub fn rewrite(source: Str, ink: Set<Point>) -> List<u8> {
     if line.ends_with("\r") { rows[y].push('\r') }
   }
 
-  rows.join("\n")
+  concat([mark, rows.join("\n")])
 }

@@ -13,13 +13,28 @@ test "any other character is refused, with its place" {
   expect parse(".é") fails BadPixel { line: 1, column: 2, found: 'é' }
 }
 
-fn rewritten(source: Str, wanted: Str) -> Text { rewrite(source, parse(wanted).ink).utf8_lossy() }
+test "a byte order mark is allowed only at the start, and a carriage return only before a newline" {
+  expect parse("\u{feff}.#").ink.keys() == [Point { x: 1, y: 0 }]
+  expect parse("\u{feff}\u{feff}#") fails BadPixel { line: 1, column: 1, .. }
+  expect parse("#\n\u{feff}#") fails BadPixel { line: 2, column: 1, .. }
+  expect parse("#\r") fails BadPixel { line: 1, column: 2, found: '\r' }
+  expect parse("#\r\r\n") fails BadPixel { line: 1, column: 2, found: '\r' }
+}
+
+fn copy_with(source: Str, ink: Set<Point>) -> Text {
+  rewrite(source, ink).into_text() else panic("the copy isn't valid text")
+}
+
+fn rewritten(source: Str, wanted: Str) -> Text { copy_with(source, parse(wanted).ink) }
 
 test rewritten {
-  "##.\n..@\n", "#\n.##"    => "#..\n.#@\n"
-  "##\r\n  #\r\n", "#\n.##" => "# \r\n ##\r\n"
-  "..#\r\n#", "\n#.#"       => "...\r\n#.#"
-  "#\r\n.#", "..#\n.#"      => "..#\r\n.#"
+  "##.\n..@\n", "#\n.##"       => "#..\n.#@\n"
+  "##\r\n  #\r\n", "#\n.##"    => "# \r\n ##\r\n"
+  "..#\r\n#", "\n#.#"          => "...\r\n#.#"
+  "#\r\n.#", "..#\n.#"         => "..#\r\n.#"
+  "\u{feff}...#....", "...#"   => "\u{feff}...#...."
+  "\u{feff}##...", "##"        => "\u{feff}##..."
+  "\u{feff}#\r\n.#", "..#\n.#" => "\u{feff}..#\r\n.#"
 }
 
 table Symbol      | text: Str {
@@ -31,7 +46,32 @@ table Symbol      | text: Str {
   windows_newline | "\r\n"
 }
 
-test "with no edits, the copy is the same byte for byte" (symbols: List<Symbol>) {
-  source = symbols.map(symbol => symbol.text).join("")
+// These are all the texts that `parse` accepts.
+fn image(has_mark: Bool, symbols: [Symbol]) -> Text {
+  (if has_mark { "\u{feff}" } else { "" }) + symbols.map(symbol => symbol.text).join("")
+}
+
+test "with no edits, the copy is the same byte for byte" (has_mark: Bool, symbols: List<Symbol>) {
+  source = image(has_mark, symbols)
   expect rewritten(source, source) == source
+}
+
+test "the copy reads back as the ink that it was given" (
+  has_mark: Bool,
+  symbols: List<Symbol>,
+  flips: List<(u8, u8)>,
+) {
+  source = image(has_mark, symbols)
+  drawn = parse(source)
+  var ink = copy drawn.ink
+  for (x, y) in flips {
+    if drawn.rows.is_empty() { break }
+    pixel = Point { x: Int(x) % 8, y: Int(y) % drawn.rows.size }
+    if not drawn.locked.has(pixel) and not ink.swap_remove(pixel) { ink.add(pixel) }
+  }
+
+  cleaned = copy_with(source, ink)
+  expect parse(cleaned).ink == ink and parse(cleaned).locked == drawn.locked
+  expect cleaned.starts_with("\u{feff}") == has_mark
+  expect cleaned.count("\r\n") == source.count("\r\n") and cleaned.count("\n") == source.count("\n")
 }
