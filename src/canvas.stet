@@ -6,7 +6,7 @@ import ./connection {
 import ./edits { Change, Edit }
 import ./picture { Picture }
 import ./point { Point, are_close }
-import ./roles { is_endpoint, is_junction, role }
+import ./roles { is_endpoint, is_junction, links, role }
 
 pub type Canvas { pub readonly drawn: Picture, pub readonly ink: Set<Point> }
   // Endpoints, junctions and locked pixels stay where they were drawn.
@@ -29,6 +29,7 @@ pub table Refusal | reason: Str {
   joins           | "it would join two strokes"
   breaks          | "it would break the stroke"
   reshapes        | "it would change a junction, or thicken a stroke"
+  moves_end       | "it would move the end of a stroke"
 }
 
 pub fn Canvas.new(take drawn: Picture) -> Canvas { Canvas { ink: drawn.ink, drawn } }
@@ -96,7 +97,14 @@ fn Canvas.refusal(self, proposal: Edit) -> Refusal? {
   // The ink around a new pixel was connected before, and that around an erased one still will be.
   if not holds_together(proposal.path, added, @ink, erased) { return :joins }
   if not holds_together(proposal.new_path(), erased, @ink, erased) { return :breaks }
-  if not keeps_roles(@ink, proposal) { return :reshapes }
+
+  // Ink can stay connected and still be spoiled, as when a stroke comes to touch another arm of its
+  // own junction. So the edit is tried on a copy of the ink nearby.
+  affected = within_one(erased + added)
+  var patch = Set.of(within_one(affected).filter(pixel => @ink.has(pixel)))
+  redraw(edit patch, proposal)
+  if not keeps_roles(@ink, patch, affected) { return :reshapes }
+  if not keeps_ends(@ink, patch, affected, proposal.path) { return :moves_end }
   none
 }
 
@@ -125,17 +133,26 @@ fn holds_together(path: [Point], centers: [Point], ink: Set<Point>, erased: [Poi
   }))
 }
 
-// Ink can stay connected and still be spoiled, as when a stroke comes to touch another arm of its
-// own junction. So this tries the edit on a copy of the ink nearby.
-fn keeps_roles(ink: Set<Point>, proposal: Edit) -> Bool {
-  centers = proposal.erased() + proposal.added()
-  affected = Set.of(centers + around(centers)).keys()
-  var patch = Set.of(around(affected).filter(pixel => ink.has(pixel)))
-  redraw(edit patch, proposal)
+fn keeps_roles(ink: Set<Point>, patch: Set<Point>, affected: [Point]) -> Bool {
   affected.all(pixel => {
     not patch.has(pixel)
       or role(patch, pixel) == if ink.has(pixel) { role(ink, pixel) } else { :middle }
   })
 }
 
-fn around(centers: [Point]) -> List<Point> { centers.flat_map(center => center.neighbors().list()) }
+// A stroke can slide along the edge of a solid area without changing any pixel's role. So the
+// pixels on its path have to keep their number of links, and the others their very links.
+fn keeps_ends(ink: Set<Point>, patch: Set<Point>, affected: [Point], path: [Point]) -> Bool {
+  affected.all(pixel => {
+    if not ink.has(pixel) or not patch.has(pixel) { return true }
+    (before, after) = (links(ink, pixel), links(patch, pixel))
+    if path.has(pixel) { before.size == after.size } else { before == after }
+  })
+}
+
+// Returns the centers and the cells around them, once each.
+fn within_one(centers: [Point]) -> List<Point> {
+  var cells = Set.of(centers)
+  for center in centers { cells.extend(center.neighbors()) }
+  cells.keys()
+}

@@ -1,4 +1,4 @@
-import ./shapes { expect_same_shape }
+import ./shapes { expect_same_shape, expect_same_strokes }
 import ./sketches { scribble, sketch }
 import ./strokes
 
@@ -29,6 +29,9 @@ test verdict {
   "#####/..#../..#..", at(2, 1), at(1, 1)       => :joins
   ".###./..#../..#..", at(2, 1), at(1, 1)       => :reshapes
   "#####/#...#/.###.", at(2, 0), at(2, 1)       => :reshapes
+  "##../##../..#./...#", at(2, 2), at(2, 1)     => :breaks
+  "##.#/###.", at(2, 1), at(2, 0)               => :moves_end
+  "##../###./...#", at(2, 1), at(2, 2)          => none
 }
 
 test "a stroke can't be joined to one that it already meets somewhere else" {
@@ -59,6 +62,7 @@ test "whatever is proposed, the picture keeps its shape" (rows: [u8; 6]) {
         expect canvas.ink == before
       } else {
         expect_same_shape(drawn.ink, canvas.ink)
+        expect_same_strokes(drawn.ink, canvas.ink)
       }
     }
   }

@@ -48,6 +48,12 @@ test "if the best edit is refused, the next best is made" {
   expect is_straight(strokes.follow_all(chart.canvas.ink)[0].pixels)
 }
 
+test "a stroke that ends on a solid area still ends on the same pixel of it" {
+  chart = examined("..##/..##/...#/.##./#.../#...")
+  expect chart.canvas.ink == sketch("..##/..##/...#/..#/.#/#").ink
+  expect strokes.follow_all(chart.canvas.ink)[0].pixels[0] == Point { x: 3, y: 1 }
+}
+
 // Turns and mirrors a path that starts at (0,0), in one of the eight ways.
 fn oriented(path: [Point], way: Int) -> List<Point> {
   far = path[path.size - 1]

@@ -1,7 +1,7 @@
 // These tests hold the printed report and the cleaned copy to the rules in NOTES.md. They read both
 // as a user would.
 import ./doctor { Settings }
-import ./shapes { expect_same_shape }
+import ./shapes { expect_same_shape, expect_same_strokes }
 import ./sketches { doodle, sketch }
 
 fn whole_numbers(line: Str) -> List<Int> {
@@ -61,6 +61,7 @@ fn expect_rules_hold(source: Str, settings: Settings) -> Int {
   expect cleaned.ink == replayed(drawn.ink, printed)
   expect cleaned.locked == drawn.locked
   expect_same_shape(drawn.ink, cleaned.ink)
+  expect_same_strokes(drawn.ink, cleaned.ink)
   expect landmarks(cleaned.ink) == landmarks(drawn.ink)
   expect strokes.follow_all(cleaned.ink).size == strokes.follow_all(drawn.ink).size
   expect chart.findings.all(each => each.proposal.changes.size <= settings.max_pixels)
@@ -77,6 +78,15 @@ test "the rules hold for doodles that need many edits" {
   var edit_count = 0
   for seed in 0..20 {
     edit_count += expect_rules_hold(doodle(seed, 32, 4), Settings {})
+  }
+
+  expect edit_count >= 40
+}
+
+test "the rules hold for doodles whose strokes end on solid areas" {
+  var edit_count = 0
+  for seed in 0..100 {
+    edit_count += expect_rules_hold(doodle(seed, 20, 3, blot_count: 8), Settings {})
   }
 
   expect edit_count >= 40

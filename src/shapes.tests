@@ -45,3 +45,66 @@ pub fn expect_same_shape(before: Set<Point>, after: Set<Point>) {
   expect old_pieces.size == new_pieces.size and old_pieces.all(piece => new_pieces.has(piece))
   expect blank_areas(before) == blank_areas(after)
 }
+
+fn at(x: Int, y: Int) -> Point { Point { x, y } }
+
+// Returns where a pen can go next: across a side, or across a corner that it can't go around.
+fn ways_from(ink: Set<Point>, pixel: Point) -> List<Point> {
+  var ways = List<Point>()
+  for y in pixel.y - 1..=pixel.y + 1 {
+    for x in pixel.x - 1..=pixel.x + 1 {
+      if at(x, y) == pixel or not ink.has(at(x, y)) { continue }
+      is_beside = x == pixel.x or y == pixel.y
+      if is_beside or not (ink.has(at(x, pixel.y)) or ink.has(at(pixel.x, y))) {
+        ways.push(at(x, y))
+      }
+    }
+  }
+
+  ways
+}
+
+fn solid_pixels(ink: Set<Point>) -> Set<Point> {
+  var solid = Set<Point>()
+  for corner in ink {
+    square = [
+      corner,
+      at(corner.x + 1, corner.y),
+      at(corner.x, corner.y + 1),
+      at(corner.x + 1, corner.y + 1),
+    ]
+    if square.all(pixel => ink.has(pixel)) { solid.extend(square) }
+  }
+
+  solid
+}
+
+// Follows each way out of each of the `stops` until it meets another, and counts the pairs.
+fn next_stops(ink: Set<Point>, stops: Set<Point>) -> Map<(Point, Point), Int> {
+  var pairs = Map<(Point, Point), Int>()
+  for start in stops {
+    for first in ways_from(ink, start) {
+      var previous = start, here = first
+      while not stops.has(here) {
+        onward = ways_from(ink, here).filter(way => way != previous)
+        expect onward.size == 1
+        previous = here
+        here = onward[0]
+      }
+
+      pairs.increment((start, here))
+    }
+  }
+
+  pairs
+}
+
+// Solid areas are the same, only plain stroke pixels have come or gone, and each pixel that has
+// stayed leads to the same ones as before. So every stroke has the ends that it had.
+pub fn expect_same_strokes(before: Set<Point>, after: Set<Point>) {
+  expect solid_pixels(before) == solid_pixels(after)
+  expect before.difference(after).all(pixel => ways_from(before, pixel).size == 2)
+  expect after.difference(before).all(pixel => ways_from(after, pixel).size == 2)
+  stayed = before.intersection(after)
+  expect next_stops(before, stayed) == next_stops(after, stayed)
+}

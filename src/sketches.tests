@@ -68,8 +68,9 @@ pub fn drawing(pixels: [Point]) -> Text {
   rows.map(row => row.utf8_lossy()).join("/")
 }
 
-// Draws a few shaky pen strokes that cross one another, and locks some of their pixels.
-pub fn doodle(seed: Int, size: Int, stroke_count: Int) -> Text {
+// Draws a few shaky pen strokes that cross one another, and locks some of their pixels. Then it
+// drops solid blots on them.
+pub fn doodle(seed: Int, size: Int, stroke_count: Int, blot_count: Int = 0) -> Text {
   var rng = random.new(seed), rows = List.filled(size, List.filled(size, u8('.')))
   for _ in 0..stroke_count {
     var pen = Point { x: rng.below(size), y: rng.below(size) }, heading = 8 + rng.below(8)
@@ -79,6 +80,14 @@ pub fn doodle(seed: Int, size: Int, stroke_count: Int) -> Text {
       if rng.below(12) == 0 { heading += 1 }
       shake = if rng.below(10) == 0 { rng.between(-1, 2) } else { rng.below(2) }
       pen = pen.neighbors()[(heading + shake) % 8]
+    }
+  }
+
+  for _ in 0..blot_count {
+    (left, top) = (rng.below(size - 2), rng.below(size - 2))
+    (width, height) = (2 + rng.below(2), 2 + rng.below(2))
+    for y in top..top + height {
+      for x in left..left + width { rows[y][x] = '#' }
     }
   }
 
