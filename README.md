@@ -80,7 +80,7 @@ Every pixel of a run is checked against the run's line before it's called straig
 | main, picture, report | The command line, the text image, and what's printed |
 | roles, strokes | Find endpoints and junctions, and follow the strokes between them |
 | ruler, runs | Recognize digital straight segments, and break a stroke into the fewest |
-| stairs, parts, intent | Measure steps, and find where they stop being even |
+| straights, stairs, parts, intent | Pass over straight strokes, measure the others' steps, and find where they stop being even |
 | corners, bumps, steps, mends | Propose edits |
 | canvas, connection | Accept or refuse each edit, with the proofs |
 | doctor, chart | Go over the picture, and record the findings |

@@ -4,6 +4,7 @@ import ./chart { Chart }
 import ./corners
 import ./picture { Picture }
 import ./steps
+import ./straights
 import ./strokes { Stroke }
 
 // The search grows quickly with the size of an edit, and a larger one would hardly be local.
@@ -27,8 +28,12 @@ pub fn examine(take drawn: Picture, settings: Settings) -> Chart {
 // A stroke's steps mean little until its corners and bumps are gone, so after an edit to those it's
 // followed again in the next round.
 fn treat(edit chart: Chart, stroke: Stroke, settings: Settings) {
+  if straights.is_true_line(chart.canvas.drawn.ink, stroke) { return }
+
   edit_count = chart.edit_count
   corners.treat(edit chart, stroke, settings.cuts_square_corners)
+  if straights.has_even_steps(chart.canvas.drawn.ink, stroke) { return }
+
   if chart.edit_count == edit_count { bumps.treat(edit chart, stroke, settings.max_pixels) }
   if chart.edit_count == edit_count { steps.treat(edit chart, stroke, settings.max_pixels) }
 }

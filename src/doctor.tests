@@ -1,6 +1,6 @@
 import ./point { Point }
 import ./ruler { is_straight }
-import ./sketches { drawing, sketch, stair, steps_of, true_line }
+import ./sketches { doodle, drawing, sketch, stair, steps_of, true_line }
 
 fn examined(rows: Str) -> Chart { examine(sketch(rows), Settings {}) }
 
@@ -68,6 +68,112 @@ test "a true line is left alone" (a: u8, b: u8, phase: u8, size: u8, way: u8) {
   run = Int(max(a, b)) + 1
   line = true_line(Int(min(a, b)), run, Int(phase) % run, 2 + Int(size) % 60)
   expect examined(drawing(oriented(line, Int(way)))).findings.is_empty()
+}
+
+type Term = Int where 0 <= it <= 11
+data Aim { a: Term, b: Term, phase: Term, way: u8 }
+
+const center = Point { x: 32, y: 32 }
+
+// Returns a true line whose pixel number `at` is the center.
+fn line_at_center(aim: Aim, size: Int, at: Int) -> List<Point> {
+  run = max(aim.a, aim.b) + 1
+  line = oriented(true_line(min(aim.a, aim.b), run, aim.phase % run, size), Int(aim.way))
+  line.map(pixel => pixel.minus(line[at]).plus(center))
+}
+
+fn rectangle(left: Int, top: Int, width: Int, height: Int) -> List<Point> {
+  List.filled_by(width * height, at => Point { x: left + at % width, y: top + at / width })
+}
+
+// Calls `check` on a line of each slope with terms up to 7, in each phase.
+fn each_small_aim(way: u8, check: fn(Aim)) {
+  for b in 0..7 {
+    for a in 0..=b {
+      for phase in 0..=b { check(Aim { a, b, phase, way }) }
+    }
+  }
+}
+
+test "a true line that ends on a solid area is left alone" {
+  way = u8(each(0..8))
+  each_small_aim(way, aim => {
+    for cell in rectangle(30, 30, 3, 3) {
+      drawn = line_at_center(aim, 14, 0) + rectangle(cell.x, cell.y, 3, 3)
+      expect examined(drawing(drawn)).findings.is_empty()
+    }
+  })
+}
+
+test "a true line that ends on a row or a column, or crosses one, is left alone" {
+  way = u8(each(0..8))
+  each_small_aim(way, aim => {
+    for wall in [rectangle(12, 32, 41, 1), rectangle(32, 12, 1, 41)] {
+      for line in [line_at_center(aim, 14, 0), line_at_center(aim, 29, 14)] {
+        expect examined(drawing(line + wall)).findings.is_empty()
+      }
+    }
+  })
+}
+
+test "a true line that stops beside a solid area keeps its steps" (aim: Aim, side: u8) {
+  line = line_at_center(aim, 20, 0)
+  cell = rectangle(29, 29, 5, 5)[Int(side) % 25]
+  chart = examined(drawing(line + rectangle(cell.x, cell.y, 3, 3)))
+  expect chart.findings.all(finding => finding.flaw is :doubled_corner)
+}
+
+// Where they meet they can make a doubled corner, which is a flaw however it came about.
+test "a shallow true line and a steep one that meet both keep their steps" {
+  way = u8(each(0..4))
+  each_small_aim(way, shallow => {
+    if 2 * shallow.a > shallow.b + 1 { return }
+    for (a, b, phase) in [(1, 1, 0), (1, 2, 1), (2, 4, 0), (2, 4, 3), (3, 6, 5)] {
+      steep = line_at_center(Aim { a, b, phase, way: 4 }, 29, 14)
+      for line in [line_at_center(shallow, 14, 0), line_at_center(shallow, 29, 14)] {
+        chart = examined(drawing(line + steep))
+        expect chart.findings.all(finding => finding.flaw is :doubled_corner)
+      }
+    }
+  })
+}
+
+test "a true line isn't bent toward the pixel that its stroke ends on" {
+  rows =
+    each("......#/......#/......#/....###/...#..#/.##...#/#.....#", "##/.###/.#/.#", "##/.##/.##")
+  expect examined(rows).findings.is_empty()
+}
+
+test "a wobble is still treated in a stroke that ends at a junction or a solid area" {
+  for ending in [rectangle(12, 3, 1, 5), rectangle(12, 5, 2, 2)] {
+    chart = examined(drawing(stair("2 2 3 1 2 2") + ending))
+    expect chart.canvas.ink == Set.of(stair("2 2 2 2 2 2") + ending)
+  }
+}
+
+test "a true line is left alone while the strokes beside it are edited" {
+  var edit_count = 0
+  for seed in 0..40 {
+    line = line_at_center(Aim { a: seed % 5, b: 4, phase: seed % 3, way: u8(seed) }, 30, 15)
+
+    // These come as near as they can without touching: a shaky copy of the line, and some doodles.
+    across = if seed & 4 == 0 { Point { x: 0, y: 1 } } else { Point { x: 1, y: 0 } }
+    shaky = List.filled_by(line.size, at => {
+      gap = if at % 7 == seed % 7 { 4 } else { 3 }
+      line[at].plus(Point { x: gap * across.x, y: gap * across.y })
+    })
+
+    others = shaky + sketch(doodle(seed, 48, 3)).ink.keys()
+    chart =
+      examined(drawing(line + others.filter(other => not line.any(own => own.touches(other)))))
+    expect chart.findings.all(
+      finding => not finding.proposal.erased().any(pixel => line.has(pixel))
+    )
+    expect chart.canvas.ink.filter(pixel => line.any(own => own.touches(pixel))) == Set.of(line)
+    edit_count += chart.edit_count
+  }
+
+  expect edit_count >= 40
 }
 
 // Returns the edge of a filled ellipse. A heavy one has every corner doubled.

@@ -1,6 +1,7 @@
 // These tests hold the printed report and the cleaned copy to the rules in NOTES.md. They read both
 // as a user would.
 import ./doctor { Settings }
+import ./ruler { is_straight }
 import ./shapes { expect_same_shape, expect_same_strokes }
 import ./sketches { doodle, sketch }
 
@@ -65,6 +66,10 @@ fn expect_rules_hold(source: Str, settings: Settings) -> Int {
   expect landmarks(cleaned.ink) == landmarks(drawn.ink)
   expect strokes.follow_all(cleaned.ink).size == strokes.follow_all(drawn.ink).size
   expect chart.findings.all(each => each.proposal.changes.size <= settings.max_pixels)
+
+  named = Set.of(chart.findings.flat_map(each => each.proposal.erased()))
+  expect strokes.follow_all(drawn.ink)
+    .all(stroke => not is_straight(stroke.pixels) or not named.has_any(Set.of(stroke.pixels)))
   chart.edit_count
 }
 
