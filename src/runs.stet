@@ -3,6 +3,8 @@ import ./point { Point }
 import ./ruler { Line, lines_along }
 
 pub type Run { pub readonly pixels: List<Point>, pub readonly line: Line }
+  claim @pixels.size >= 2
+
   // One exact line accounts for all of a run's pixels.
   claim every pixel in @pixels {
     @line.offset
@@ -11,6 +13,8 @@ pub type Run { pub readonly pixels: List<Point>, pub readonly line: Line }
   }
 
 fn Run.new(pixels: [Point], line: Line) -> Run {
+  require pixels.size >= 2
+
   if not pixels.all(pixel => line.has(pixel)) { panic("the ruler's line misses a pixel") }
   Run { pixels, line }
 }
@@ -20,9 +24,28 @@ fn Run.new(pixels: [Point], line: Line) -> Run {
 // A run can often reach a little way around a bend, as a row can by taking the first move of a
 // diagonal. So of the places where it could end, it takes the one that gives the simplest slopes.
 pub fn split(path: [Point]) -> List<Run> {
+  // Laid end to end, the runs are the whole path, in order.
+  claim if path.size > 0 { path[..1] + after_first_pixels(result) == path }
+  claim if result.first() is some(run) { run.pixels.first() == path.first() }
+  claim every at in 1..result.size { result[at].pixels.first() == result[at - 1].pixels.last() }
+
   rests = rests_from(path)
   var runs = List<Run>(), start = 0
   while start < path.size - 1 {
+    invariant start >= 0
+    invariant if path.size > 0 {
+      start < path.size and after_first_pixels(runs) == path[1..start + 1]
+    }
+
+    invariant if runs.size == 0 {
+      start == 0
+    } else {
+      start < path.size and runs[runs.size - 1].pixels.last() == path[start]
+    }
+
+    invariant if runs.first() is some(run) { run.pixels.first() == path.first() }
+    invariant every at in 1..runs.size { runs[at].pixels.first() == runs[at - 1].pixels.last() }
+
     lines = lines_along(path[start..])
     sizes = List.filled_by(lines.size - 1, at => at + 1)
     moves = sizes.min_by(size => {
@@ -36,6 +59,8 @@ pub fn split(path: [Point]) -> List<Run> {
 
   runs
 }
+
+spec fn after_first_pixels(runs: [Run]) -> [Point] { runs.flat_map(run => run.pixels[1..]) }
 
 // How the path can be covered from some pixel to its end.
 data Rest { run_count: Int, first_thickness: Int }
