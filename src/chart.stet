@@ -1,7 +1,8 @@
 // The record of one picture's treatment: the edits that were made, and those that were rejected.
-import ./canvas { Canvas, Refusal }
-import ./edits { Edit, Flaw, Suggestion }
+import ./canvas { Canvas, Refusal, is_redrawn }
+import ./edits { Change, Edit, Flaw, Suggestion }
 import ./picture { Picture }
+import ./point { Point, are_close }
 
 // The edit was made unless there's a refusal.
 pub data Finding { flaw: Flaw, proposal: Edit, refusal: Refusal? }
@@ -11,12 +12,29 @@ pub type Chart {
   pub readonly findings: List<Finding> = [],
   pub readonly edit_count: Int = 0,
 }
+  // The listed changes, all together, turn the drawing into the cleaned picture.
+  claim is_redrawn(@canvas.drawn.ink, listed_changes(@findings), @canvas.ink)
+
+  // Each of them shows: its pixel was drawn and is gone, and its new cell was drawn blank. So none
+  // undoes another or carries a pixel further, and a pixel's one move is to a cell that it touched.
+  claim every change in listed_changes(@findings) {
+    @canvas.drawn.ink.has(change.from)
+      and not @canvas.ink.has(change.from)
+      and if change.to is some(to) { are_close(change.from, to) and not @canvas.drawn.ink.has(to) }
+  }
+
+// The changes of the edits that weren't rejected.
+pub spec fn listed_changes(findings: [Finding]) -> [Change] {
+  findings.filter(finding => finding.refusal is none).flat_map(finding => finding.proposal.changes)
+}
 
 pub fn Chart.new(take drawn: Picture) -> Chart { Chart { canvas: Canvas(drawn) } }
 
 // Treats one flaw with the smallest edit that the canvas accepts, and returns that edit. If it
 // refuses them all, the smallest is recorded as rejected. `of_size` lists the edits, best first.
 pub fn Chart.treat(edit self, max_pixels: Int, of_size: fn(Int) -> List<Suggestion>) -> Edit? {
+  claim identical(@canvas.drawn, old @canvas.drawn)
+
   var rejected: Finding? = none
   for size in 1..=max_pixels {
     for each in of_size(size) {

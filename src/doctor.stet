@@ -15,6 +15,9 @@ pub data Settings { max_pixels: EditSize = 3, cuts_square_corners: Bool = false 
 // One edit can make room for another, so this goes over the picture until a round changes nothing.
 // That has to happen, since each edit uses up a drawn pixel. The rejections are that last round's.
 pub fn examine(take drawn: Picture, settings: Settings) -> Chart {
+  // So the claims of Chart and Canvas are about this picture.
+  claim identical(result.canvas.drawn, old drawn)
+
   var chart = Chart(drawn)
   loop {
     chart.forget_rejections()

@@ -51,6 +51,17 @@ fn expect_true_runs(drawn: Set<Point>, printed: Str) {
   }
 }
 
+fn marked(chart: Chart, symbol: u8) -> Set<Point> {
+  var pixels = Set<Point>()
+  for y, row in marked_rows(chart) {
+    for x, byte in row.bytes {
+      if byte == symbol { pixels.add(Point { x, y }) }
+    }
+  }
+
+  pixels
+}
+
 // Returns how many edits were made.
 fn expect_rules_hold(source: Str, settings: Settings) -> Int {
   drawn = sketch(source)
@@ -60,6 +71,8 @@ fn expect_rules_hold(source: Str, settings: Settings) -> Int {
 
   expect_true_runs(drawn.ink, printed)
   expect cleaned.ink == replayed(drawn.ink, printed)
+  expect marked(chart, '-') == drawn.ink.difference(cleaned.ink)
+  expect marked(chart, '+') == cleaned.ink.difference(drawn.ink)
   expect cleaned.locked == drawn.locked
   expect_same_shape(drawn.ink, cleaned.ink)
   expect_same_strokes(drawn.ink, cleaned.ink)
