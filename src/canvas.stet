@@ -6,7 +6,10 @@ import ./connection {
 import ./edits { Change, Edit }
 import ./picture { Picture }
 import ./point { Point, are_close }
-import ./roles { is_endpoint, is_junction, links, role }
+import ./roles {
+  Role, agree_around, has_same_role, has_same_roles, is_endpoint, is_in_square, is_junction,
+  is_middle, link_count, links, links_decide_ends_and_junctions, role, roles_are_local,
+}
 
 pub type Canvas { pub readonly drawn: Picture, pub readonly ink: Set<Point> }
   // Endpoints, junctions and locked pixels stay where they were drawn.
@@ -18,9 +21,28 @@ pub type Canvas { pub readonly drawn: Picture, pub readonly ink: Set<Point> }
     }
   }
 
+  // No pixel changes its role. So an outline can't be cut open, which would make two ends, and
+  // strokes that already meet can't be joined again, which would make a junction.
+  claim has_same_roles(@drawn.ink, @ink)
+
   // Nothing is broken or joined: two drawn pixels that are still there are connected just if they
   // were in the drawing.
   claim keeps_connections(@drawn.ink, @ink)
+
+// This spells out what `has_same_roles` means for the pixels that an artist cares most about.
+pub proof fn landmarks_stay(canvas: Canvas, pixel: Point) {
+  spec drawn = canvas.drawn.ink
+  spec cleaned = canvas.ink
+  claim (cleaned.has(pixel) and is_in_square(cleaned, pixel))
+    == (drawn.has(pixel) and is_in_square(drawn, pixel))
+  claim (cleaned.has(pixel) and is_junction(cleaned, pixel))
+    == (drawn.has(pixel) and is_junction(drawn, pixel))
+  claim (cleaned.has(pixel) and is_endpoint(cleaned, pixel))
+    == (drawn.has(pixel) and is_endpoint(drawn, pixel))
+
+  links_decide_ends_and_junctions(drawn, pixel)
+  links_decide_ends_and_junctions(cleaned, pixel)
+}
 
 pub table Refusal | reason: Str {
   locked          | "it would move a locked pixel"
@@ -55,6 +77,7 @@ pub fn Canvas.apply(edit self, proposal: Edit) -> Refusal? {
   if @refusal(proposal) is some(refusal) { return refusal }
   spec before = @ink
   redraw(edit @ink, proposal)
+  prove has_same_roles(before, @ink)
   prove adds_only_along(before, @ink, proposal.path)
 
   // Seen backward, the edit adds the erased pixels along the new path.
@@ -97,15 +120,7 @@ fn Canvas.refusal(self, proposal: Edit) -> Refusal? {
   // The ink around a new pixel was connected before, and that around an erased one still will be.
   if not holds_together(proposal.path, added, @ink, erased) { return :joins }
   if not holds_together(proposal.new_path(), erased, @ink, erased) { return :breaks }
-
-  // Ink can stay connected and still be spoiled, as when a stroke comes to touch another arm of its
-  // own junction. So the edit is tried on a copy of the ink nearby.
-  affected = within_one(erased + added)
-  var patch = Set.of(within_one(affected).filter(pixel => @ink.has(pixel)))
-  redraw(edit patch, proposal)
-  if not keeps_roles(@ink, patch, affected) { return :reshapes }
-  if not keeps_ends(@ink, patch, affected, proposal.path) { return :moves_end }
-  none
+  trial(@ink, proposal)
 }
 
 // Returns true if the path has no gap, and touches all the ink around `centers` that's staying.
@@ -133,16 +148,78 @@ fn holds_together(path: [Point], centers: [Point], ink: Set<Point>, erased: [Poi
   }))
 }
 
+// Ink can stay connected and still be spoiled, as when a stroke comes to touch another arm of its
+// own junction. So this tries the edit on a copy of the ink nearby.
+fn trial(ink: Set<Point>, proposal: Edit) -> Refusal? {
+  claim if result is none {
+    every after: Set<Point> {
+      if is_redrawn(ink, proposal.changes, after) { has_same_roles(ink, after) }
+    }
+  }
+
+  affected = within_one(proposal.erased() + proposal.added())
+  patch = redrawn_around(ink, proposal, affected)
+  if not keeps_roles(ink, patch, affected) { return :reshapes }
+  if not keeps_ends(ink, patch, affected, proposal.path) { return :moves_end }
+
+  prove every after: Set<Point> {
+    if is_redrawn(ink, proposal.changes, after) { has_same_roles(ink, after) }
+  } by {
+    prove every pixel: Point { has_same_role(ink, after, pixel) } by {
+      if affected.has(pixel) {
+        roles_are_local(patch, after, pixel)
+      } else {
+        roles_are_local(ink, after, pixel)
+      }
+    }
+  }
+
+  none
+}
+
+// Returns what the ink would be at these cells and around them.
+fn redrawn_around(ink: Set<Point>, proposal: Edit, cells: [Point]) -> Set<Point> {
+  claim every after: Set<Point> {
+    if is_redrawn(ink, proposal.changes, after) {
+      every cell in cells { agree_around(result, after, cell) }
+    }
+  }
+
+  var patch = Set.of(within_one(cells).filter(pixel => ink.has(pixel)))
+  redraw(edit patch, proposal)
+  patch
+}
+
 fn keeps_roles(ink: Set<Point>, patch: Set<Point>, affected: [Point]) -> Bool {
+  claim if result {
+    every pixel in affected {
+      if ink.has(pixel) and patch.has(pixel) {
+        is_in_square(ink, pixel) == is_in_square(patch, pixel)
+      } else {
+        has_same_role(ink, patch, pixel)
+      }
+    }
+  }
+
   affected.all(pixel => {
-    not patch.has(pixel)
-      or role(patch, pixel) == if ink.has(pixel) { role(ink, pixel) } else { :middle }
+    if not ink.has(pixel) and not patch.has(pixel) { return true }
+    role_or_middle(ink, pixel) == role_or_middle(patch, pixel)
   })
+}
+
+fn role_or_middle(ink: Set<Point>, pixel: Point) -> Role {
+  if ink.has(pixel) { role(ink, pixel) } else { :middle }
 }
 
 // A stroke can slide along the edge of a solid area without changing any pixel's role. So the
 // pixels on its path have to keep their number of links, and the others their very links.
 fn keeps_ends(ink: Set<Point>, patch: Set<Point>, affected: [Point], path: [Point]) -> Bool {
+  claim if result {
+    every pixel in affected {
+      if ink.has(pixel) and patch.has(pixel) { link_count(ink, pixel) == link_count(patch, pixel) }
+    }
+  }
+
   affected.all(pixel => {
     if not ink.has(pixel) or not patch.has(pixel) { return true }
     (before, after) = (links(ink, pixel), links(patch, pixel))
@@ -152,7 +229,12 @@ fn keeps_ends(ink: Set<Point>, patch: Set<Point>, affected: [Point], path: [Poin
 
 // Returns the centers and the cells around them, once each.
 fn within_one(centers: [Point]) -> List<Point> {
-  var cells = Set.of(centers)
-  for center in centers { cells.extend(center.neighbors()) }
-  cells.keys()
+  claim every center in centers {
+    every cell: Point {
+      if are_close(center, cell) { result.has(cell) }
+    }
+  }
+
+  around = centers.flat_map(center => center.neighbors().list())
+  Set.of(centers + around).keys()
 }
