@@ -11,7 +11,7 @@ SPEC.md is a short brief, so these were decided without the owner.
 ## Rules that must always hold
 1. A run is called straight only if one exact line, with whole-number slope terms, accounts for all its pixels.
 2. My endpoints, junctions and locked pixels stay where I drew them. So does the end of a stroke on a solid area.
-3. No edit breaks a stroke, and none joins two strokes.
+3. No edit breaks a stroke, and none joins two strokes. That goes for a closed outline too, and for strokes that already meet somewhere else.
 4. The cleaned copy differs from my picture by exactly the pixels that are listed.
 5. A line that is already exactly straight is left alone.
 6. No pixel ends up more than one cell from where I drew it.

@@ -82,5 +82,5 @@ Every pixel of a run is checked against the run's line before it's called straig
 | ruler, runs | Recognize digital straight segments, and break a stroke into the fewest |
 | straights, stairs, parts, intent | Pass over straight strokes, measure the others' steps, and find where they stop being even |
 | corners, bumps, steps, mends | Propose edits |
-| canvas, connection | Accept or refuse each edit, with the proofs |
+| canvas, connection, routes | Accept or refuse each edit, with the proofs |
 | doctor, chart | Go over the picture, and record the findings |

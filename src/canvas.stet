@@ -7,9 +7,11 @@ import ./edits { Change, Edit }
 import ./picture { Picture }
 import ./point { Point, are_close }
 import ./roles {
-  Role, agree_around, has_same_role, has_same_roles, is_endpoint, is_in_square, is_junction,
-  is_middle, link_count, links, links_decide_ends_and_junctions, role, roles_are_local,
+  Role, agree_around, has_same_links, has_same_role, has_same_roles, is_endpoint, is_in_square,
+  is_junction, is_linked, is_middle, link_count, links, links_decide_ends_and_junctions, role,
+  roles_are_local,
 }
+import ./routes { changes_no_stroke, changes_only_along, is_route, keeps_strokes, routes_are_local }
 
 pub type Canvas { pub readonly drawn: Picture, pub readonly ink: Set<Point> }
   // Endpoints, junctions and locked pixels stay where they were drawn.
@@ -28,6 +30,10 @@ pub type Canvas { pub readonly drawn: Picture, pub readonly ink: Set<Point> }
   // Nothing is broken or joined: two drawn pixels that are still there are connected just if they
   // were in the drawing.
   claim keeps_connections(@drawn.ink, @ink)
+
+  // The same goes for each stroke by itself, whatever else connects the two pixels. This counts
+  // the junction or solid pixel that a stroke ends on, so every stroke ends where it did.
+  claim keeps_strokes(@drawn.ink, @ink)
 
 // This spells out what `has_same_roles` means for the pixels that an artist cares most about.
 pub proof fn landmarks_stay(canvas: Canvas, pixel: Point) {
@@ -77,7 +83,7 @@ pub fn Canvas.apply(edit self, proposal: Edit) -> Refusal? {
   if @refusal(proposal) is some(refusal) { return refusal }
   spec before = @ink
   redraw(edit @ink, proposal)
-  prove has_same_roles(before, @ink)
+  prove has_same_roles(before, @ink) and keeps_strokes(before, @ink)
   prove adds_only_along(before, @ink, proposal.path)
 
   // Seen backward, the edit adds the erased pixels along the new path.
@@ -109,6 +115,8 @@ fn redraw(edit ink: Set<Point>, proposal: Edit) {
 }
 
 fn Canvas.refusal(self, proposal: Edit) -> Refusal? {
+  proved require every change in proposal.changes { proposal.path.has(change.from) }
+
   erased = proposal.erased()
   added = proposal.added()
   if erased.any(pixel => @drawn.locked.has(pixel)) { return :locked }
@@ -151,27 +159,57 @@ fn holds_together(path: [Point], centers: [Point], ink: Set<Point>, erased: [Poi
 // Ink can stay connected and still be spoiled, as when a stroke comes to touch another arm of its
 // own junction. So this tries the edit on a copy of the ink nearby.
 fn trial(ink: Set<Point>, proposal: Edit) -> Refusal? {
+  proved require every pixel in proposal.erased() { proposal.path.has(pixel) }
+  proved require every pixel in proposal.added() { not ink.has(pixel) }
   claim if result is none {
     every after: Set<Point> {
-      if is_redrawn(ink, proposal.changes, after) { has_same_roles(ink, after) }
+      if is_redrawn(ink, proposal.changes, after) {
+        has_same_roles(ink, after) and keeps_strokes(ink, after)
+      }
     }
   }
 
+  (path, new_path) = (proposal.path, proposal.new_path())
   affected = within_one(proposal.erased() + proposal.added())
-  patch = redrawn_around(ink, proposal, affected)
+  patch = redrawn_around(ink, proposal, affected + new_path)
   if not keeps_roles(ink, patch, affected) { return :reshapes }
-  if not keeps_ends(ink, patch, affected, proposal.path) { return :moves_end }
+  if not keeps_ends(ink, patch, affected, path) { return :moves_end }
+
+  // The old path and the new one are each a piece of one stroke, and nothing is added beside it.
+  if not follows_a_stroke(ink, path) or not follows_a_stroke(patch, new_path) { return :breaks }
+  if not proposal.added().all(pixel => new_path.has(pixel)) { return :joins }
+
+  prove every pixel: Point {
+    if ink.has(pixel) {
+      new_path.has(pixel) == (path.has(pixel) and not proposal.erased().has(pixel))
+    }
+  }
 
   prove every after: Set<Point> {
-    if is_redrawn(ink, proposal.changes, after) { has_same_roles(ink, after) }
+    if is_redrawn(ink, proposal.changes, after) {
+      has_same_roles(ink, after) and keeps_strokes(ink, after)
+    }
   } by {
-    prove every pixel: Point { has_same_role(ink, after, pixel) } by {
+    prove every pixel: Point {
+      after.has(pixel)
+        == (proposal.added().has(pixel) or (ink.has(pixel) and not proposal.erased().has(pixel)))
+    }
+
+    prove every pixel: Point {
+      has_same_role(ink, after, pixel)
+        and if ink.has(pixel) and not path.has(pixel) { has_same_links(ink, after, pixel) }
+    } by {
       if affected.has(pixel) {
         roles_are_local(patch, after, pixel)
       } else {
         roles_are_local(ink, after, pixel)
       }
     }
+
+    routes_are_local(patch, after, new_path)
+    prove changes_only_along(ink, after, path, new_path)
+    prove changes_only_along(after, ink, new_path, path)
+    changes_no_stroke(ink, after, path, new_path)
   }
 
   none
@@ -216,7 +254,10 @@ fn role_or_middle(ink: Set<Point>, pixel: Point) -> Role {
 fn keeps_ends(ink: Set<Point>, patch: Set<Point>, affected: [Point], path: [Point]) -> Bool {
   claim if result {
     every pixel in affected {
-      if ink.has(pixel) and patch.has(pixel) { link_count(ink, pixel) == link_count(patch, pixel) }
+      if ink.has(pixel) and patch.has(pixel) {
+        link_count(ink, pixel) == link_count(patch, pixel)
+          and (path.has(pixel) or has_same_links(ink, patch, pixel))
+      }
     }
   }
 
@@ -225,6 +266,18 @@ fn keeps_ends(ink: Set<Point>, patch: Set<Point>, affected: [Point], path: [Poin
     (before, after) = (links(ink, pixel), links(patch, pixel))
     if path.has(pixel) { before.size == after.size } else { before == after }
   })
+}
+
+fn follows_a_stroke(ink: Set<Point>, path: [Point]) -> Bool {
+  claim if result { is_route(ink, path) }
+
+  for at, pixel in path {
+    if not ink.has(pixel) { return false }
+    if at > 0 and not links(ink, path[at - 1]).has(pixel) { return false }
+    if 0 < at < path.size - 1 and role(ink, pixel) is not :middle { return false }
+  }
+
+  true
 }
 
 // Returns the centers and the cells around them, once each.

@@ -38,6 +38,19 @@ test "a stroke can't be joined to one that it already meets somewhere else" {
   expect verdict("..#####../##.....##/..#####..", at(4, 0), at(4, 1)) == :joins
 }
 
+test "an outline can't be cut open, though it would still be one piece" {
+  expect verdict(".###./#...#/.###.", at(2, 0), none) == :breaks
+  expect verdict("#######/#..#..#/#..#..#/#..#..#/#######", at(3, 2), none) == :breaks
+}
+
+test "an edit's path can't run from one stroke into another" {
+  var canvas = Canvas(sketch("#/####/#...###"))
+  path: List<Point> = [at(0, 0), at(0, 1), at(1, 1), at(2, 1), at(3, 1), at(4, 2)]
+  changes: List<Change> = [Change { from: at(3, 1), to: at(3, 2) }]
+  expect canvas.apply(Edit { path, changes }) == :breaks
+  expect canvas.apply(Edit { path: path[1..], changes }) is none
+}
+
 test "no cell changes twice" {
   var canvas = Canvas(sketch("###../...##"))
   expect try_change(edit canvas, at(2, 0), at(2, 1)) is none
