@@ -77,7 +77,7 @@ Every pixel of a run is checked against the run's line before it's called straig
 ## The code
 | In src/ | What it does |
 |-|-|
-| main, picture, report | The command line, the text image, and what's printed |
+| main, picture, format, report | The command line, the text image and what it means, and what's printed |
 | roles, strokes | Find endpoints and junctions, and follow the strokes between them |
 | ruler, runs | Recognize digital straight segments, and break a stroke into the fewest |
 | straights, stairs, parts, intent | Pass over straight strokes, measure the others' steps, and find where they stop being even |

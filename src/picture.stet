@@ -1,4 +1,8 @@
 // The text image: one line for each row, and one character for each pixel.
+import ./format {
+  is_image, is_pixel, is_row, joined_rows_split, lines_are_trimmed, raw_lines, row_shows, shows,
+  shows_ink, unmarked,
+}
 import ./point { Point }
 
 // Some editors begin a file with this. It isn't a pixel, and `lines` leaves it out.
@@ -14,22 +18,62 @@ pub type Picture {
 pub data BadPixel { line: Int, column: Int, found: Char }
 
 pub fn parse(source: Str) -> Picture {
+  claim succeeds == is_image(source)
+  claim if succeeds {
+    every pixel: Point {
+      result.ink.has(pixel) == shows_ink(source, pixel)
+        and result.locked.has(pixel) == shows(source, pixel, '@')
+    }
+  }
+
+  proof lines_are_trimmed(source)
   var ink = Set<Point>(), locked = Set<Point>(), rows = List<Text>()
   for y, row in source.lines() {
-    for x, symbol in row.char_list() {
-      match symbol {
-        '.' | ' ' => {}
-        '#' | '@' => ink.add(Point { x, y })
-        else => fail BadPixel { line: y + 1, column: x + 1, found: symbol }
-      }
-
-      if symbol == '@' { locked.add(Point { x, y }) }
+    invariant every done in 0..y {
+      is_row(raw_lines(source)[done], done == raw_lines(source).size - 1)
     }
 
+    invariant every pixel: Point {
+      ink.has(pixel) == (pixel.y < y and shows_ink(source, pixel))
+        and locked.has(pixel) == (pixel.y < y and shows(source, pixel, '@'))
+    }
+
+    parse_row(row, y, edit ink, edit locked)
     rows.push(row)
   }
 
   Picture { ink, locked, rows }
+}
+
+fn parse_row(row: Str, y: Int, edit ink: Set<Point>, edit locked: Set<Point>) {
+  claim succeeds == is_row(row, true)
+  claim if succeeds {
+    every pixel: Point {
+      is_locked = pixel.y == y and row_shows(row, pixel.x, '@')
+      is_free = pixel.y == y and row_shows(row, pixel.x, '#')
+      ink.has(pixel) == ((old ink).has(pixel) or is_locked or is_free)
+        and locked.has(pixel) == ((old locked).has(pixel) or is_locked)
+    }
+  }
+
+  // Every pixel is one byte, so up to the first mistake, bytes count columns.
+  for x, symbol in row.bytes {
+    invariant every done in 0..x { is_pixel(row[done]) }
+    invariant every pixel: Point {
+      is_locked = pixel.y == y and pixel.x < x and row_shows(row, pixel.x, '@')
+      is_free = pixel.y == y and pixel.x < x and row_shows(row, pixel.x, '#')
+      ink.has(pixel) == ((old ink).has(pixel) or is_locked or is_free)
+        and locked.has(pixel) == ((old locked).has(pixel) or is_locked)
+    }
+
+    match symbol {
+      '.' | ' ' => {}
+      '#' | '@' => ink.add(Point { x, y })
+      else => fail BadPixel { line: y + 1, column: x + 1, found: row[x..].char_list()[0] }
+    }
+
+    if symbol == '@' { locked.add(Point { x, y }) }
+  }
 }
 
 pub BadPixel is Shown {
@@ -45,25 +89,100 @@ pub BadPixel is Shown {
 // was, so that a diff of the two files shows only the edits. `ink` has to have the locked pixels,
 // and to stay within the picture's rows.
 pub fn rewrite(source: Str, ink: Set<Point>) -> List<u8> {
-  blank: u8 = if source.has('.') { '.' } else { ' ' }
-  mark = if source.starts_with(byte_order_mark) { byte_order_mark } else { "" }
-  lines = source[mark.size..].split('\n').list()
-  var rows = lines.map(line => copy line.trim_suffix("\r").bytes)
-  for y, edit row in rows {
-    for x, edit symbol in row {
-      if symbol == '#' and not ink.has(Point { x, y }) { symbol = blank }
+  claim if is_image(source) { is_image(result) and is_utf8(result) }
+  claim if is_image(source) {
+    every pixel: Point {
+      shows(result, pixel, '@') == shows(source, pixel, '@')
+        and shows_ink(result, pixel) == (ink.has(pixel) or shows(source, pixel, '@'))
     }
   }
 
-  for pixel in ink {
-    edit row = rows[pixel.y]
-    row.grow_to(pixel.x + 1, blank)
-    if row[pixel.x] != '@' { row[pixel.x] = '#' }
-  }
-
+  blank: u8 = if source.has('.') { '.' } else { ' ' }
+  mark = if source.starts_with(byte_order_mark) { byte_order_mark } else { "" }
+  lines = source[mark.size..].split('\n').list()
+  prove lines == raw_lines(source)
+  columns = columns_by_row(ink, lines.size)
+  var rows = List<List<u8>>()
   for y, line in lines {
-    if line.ends_with("\r") { rows[y].push('\r') }
+    invariant rows.size == y
+    invariant every done in 0..y { is_rewritten(lines[done], columns[done], rows[done]) }
+
+    rows.push(rewrite_row(line, columns[y], blank))
   }
 
-  concat([mark, rows.join("\n")])
+  body = rows.join("\n")
+  written = concat([mark, body])
+  prove if is_image(source) { raw_lines(written) == rows and is_utf8(written) } by {
+    prove every y in 0..rows.size { is_row(rows[y], y == rows.size - 1) }
+    joined_rows_split(rows)
+    utf8_ascii(body)
+    utf8_join(mark, body)
+    prove unmarked(written) == body
+  }
+
+  written
+}
+
+fn columns_by_row(ink: Set<Point>, height: Size) -> List<List<Int>> {
+  claim result.size == height
+  claim every pixel: Point {
+    ink.has(pixel) == (0 <= pixel.y < height and result[pixel.y].has(pixel.x))
+  }
+
+  var columns = List.filled(height, List<Int>())
+  for pixel in ink {
+    invariant columns.size == height
+    invariant every other: Point {
+      (ink.has(other) and not _rest.has(other))
+        == (0 <= other.y < height and columns[other.y].has(other.x))
+    }
+
+    columns[pixel.y].push(pixel.x)
+  }
+
+  columns
+}
+
+// `row` has the locked pixels of `line`, and its other ink is just at these columns.
+spec fn is_rewritten(line: [u8], columns: [Int], row: [u8]) -> Bool {
+  if not is_row(line, false) { return true }
+
+  is_row(row, false) and (is_row(row, true) or not is_row(line, true)) and every x: Int {
+    row_shows(row, x, '@') == row_shows(line, x, '@')
+      and row_shows(row, x, '#') == (columns.has(x) and not row_shows(line, x, '@'))
+  }
+}
+
+fn rewrite_row(line: [u8], columns: [Int], blank: u8) -> List<u8> {
+  require blank is '.' | ' '
+  claim is_rewritten(line, columns, result)
+
+  pixels = line.strip_suffix("\r") else line
+  var row = pixels.map(symbol => if symbol == '#' { blank } else { symbol })
+  for at, x in columns {
+    invariant if is_row(line, false) { is_row(row, true) }
+    invariant every column: Int {
+      row_shows(row, column, '@') == row_shows(line, column, '@')
+        and row_shows(row, column, '#')
+          == (columns[..at].has(column) and not row_shows(line, column, '@'))
+    }
+
+    row.grow_to(x + 1, blank)
+    if row[x] != '@' { row[x] = '#' }
+  }
+
+  if pixels.size < line.size { row.push('\r') }
+  row
+}
+
+// The copy reads back as the ink that it was given. That it's valid text, and that the reader won't
+// refuse it, follow from the claims of `rewrite` and `parse`.
+pub proof fn copy_reads_back(source: Str, ink: Set<Point>, written: Str) {
+  claim if parse(source) returns drawn
+      and ink.has_all(drawn.locked)
+      and rewrite(source, ink) returns saved
+      and saved == written.bytes {
+    is_image(written)
+      and if parse(written) returns back { back.ink == ink and back.locked == drawn.locked }
+  }
 }
