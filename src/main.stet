@@ -19,6 +19,9 @@ data Options {
 
 Options is cli.Cli { file as "FILE", out as "-o --out" }
 
+// `save_copy` is the only way to change a file.
+claim never uses files except [files.read, save_copy]
+
 // The ways that a run can fail. A Text is the message for the user.
 type Failure = bad_picture(Text) | read_failed(Text) | write_failed(Text) | would_overwrite
 
@@ -42,11 +45,38 @@ fn is_source(path: Path, source: Source) -> Bool {
 }
 
 fn save_copy(path: Path, source: Source, cleaned: [u8]) {
+  claim before io.save_or_print(target, _) {
+    any is_source(checked, original) returned false {
+      identical(target, some(checked)) and identical(original, source)
+    }
+  }
+
+  claim never uses files except [files.read, io.save_or_print]
+
   if is_source(path, source) { fail Failure.would_overwrite }
   io.save_or_print(path, add => add(cleaned))
 }
 
 fn run(options: Options) {
+  // The copy is the text that was read, with the ink of that text's own chart.
+  claim before save_copy(_, original, cleaned) {
+    any doctor.examine(drawn, _) returned chart {
+      (any read_source(_) returned given { identical(given, original) })
+        and (any picture.parse(text) returned parsed {
+          text == original.text and identical(parsed, drawn)
+        })
+        and any picture.rewrite(text, ink) returned written {
+          text == original.text and identical(ink, chart.canvas.ink) and written == cleaned
+        }
+    }
+  }
+
+  // The report is of that same chart.
+  claim doctor.examine.calls.size <= 1
+  claim before report.report(reported) {
+    any doctor.examine(_, _) returned chart { identical(chart, reported) }
+  }
+
   source = read_source(options.file) catch e { fail Failure.read_failed("{e}") }
   drawn = picture.parse(source.text) catch e { fail Failure.bad_picture(e.text()) }
   settings = Settings { max_pixels: options.max_pixels, cuts_square_corners: options.all_corners }
