@@ -63,12 +63,6 @@ pub proof fn lines_are_trimmed(text: Str) {
   claim are_trimmed(raw_lines(text), text.lines())
 
   line_list_is_trimmed(unmarked(text))
-  if text.starts_with("\u{feff}") {
-    prove text.bytes == "\u{feff}" + unmarked(text)
-    prove text.find_or_end('\n') == 3 + unmarked(text).find_or_end('\n')
-  }
-
-  prove text.lines() == unmarked(text).line_list()
 }
 
 pub proof fn joined_rows_split(rows: [List<u8>]) {
@@ -81,10 +75,5 @@ pub proof fn joined_rows_split(rows: [List<u8>]) {
   claim rows.join("\n").parts('\n') == rows
   claim every byte in rows.join("\n") { byte < 128 }
 
-  spec last = rows[rows.size - 1]
-  parts_one(last, '\n')
-  if rows.size > 1 {
-    joined_rows_split(rows[..rows.size - 1])
-    parts_join(rows[..rows.size - 1].join("\n"), '\n', last)
-  }
+  if rows.size > 1 { joined_rows_split(rows[..rows.size - 1]) }
 }

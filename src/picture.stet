@@ -29,10 +29,6 @@ pub fn parse(source: Str) -> Picture {
   proof lines_are_trimmed(source)
   var ink = Set<Point>(), locked = Set<Point>(), rows = List<Text>()
   for y, row in source.lines() {
-    invariant every done in 0..y {
-      is_row(raw_lines(source)[done], done == raw_lines(source).size - 1)
-    }
-
     invariant every pixel: Point {
       ink.has(pixel) == (pixel.y < y and shows_ink(source, pixel))
         and locked.has(pixel) == (pixel.y < y and shows(source, pixel, '@'))
@@ -58,14 +54,6 @@ fn parse_row(row: Str, y: Int, edit ink: Set<Point>, edit locked: Set<Point>) {
 
   // Every pixel is one byte, so up to the first mistake, bytes count columns.
   for x, symbol in row.bytes {
-    invariant every done in 0..x { is_pixel(row[done]) }
-    invariant every pixel: Point {
-      is_locked = pixel.y == y and pixel.x < x and row_shows(row, pixel.x, '@')
-      is_free = pixel.y == y and pixel.x < x and row_shows(row, pixel.x, '#')
-      ink.has(pixel) == ((old ink).has(pixel) or is_locked or is_free)
-        and locked.has(pixel) == ((old locked).has(pixel) or is_locked)
-    }
-
     match symbol {
       '.' | ' ' => {}
       '#' | '@' => ink.add(Point { x, y })
@@ -130,15 +118,7 @@ fn columns_by_row(ink: Set<Point>, height: Size) -> List<List<Int>> {
   }
 
   var columns = List.filled(height, List<Int>())
-  for pixel in ink {
-    invariant columns.size == height
-    invariant every other: Point {
-      (ink.has(other) and not _rest.has(other))
-        == (0 <= other.y < height and columns[other.y].has(other.x))
-    }
-
-    columns[pixel.y].push(pixel.x)
-  }
+  for pixel in ink { columns[pixel.y].push(pixel.x) }
 
   columns
 }

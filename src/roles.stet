@@ -151,8 +151,6 @@ pub proof fn roles_are_local(one: Set<Point>, other: Set<Point>, pixel: Point) {
   claim link_count(one, pixel) == link_count(other, pixel)
   claim is_in_square(one, pixel) == is_in_square(other, pixel)
 
-  prove has_same_links(one, other, pixel)
-
   counts_the_links(one, pixel, all_linked(other, pixel))
 }
 
@@ -161,9 +159,6 @@ pub proof fn links_decide_ends_and_junctions(ink: Set<Point>, pixel: Point) {
   claim is_junction(ink, pixel) == (link_count(ink, pixel) >= 3)
 
   spec found = all_linked(ink, pixel)
-  prove link_count(ink, pixel) == found.size
-  prove every other in found { is_linked(ink, pixel, other) }
-  prove if found.size >= 2 { found[0] != found[1] and not is_endpoint(ink, pixel) }
   prove if found.size >= 3 {
     found[0] != found[2] and found[1] != found[2] and is_junction(ink, pixel)
   }

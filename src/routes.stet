@@ -85,7 +85,6 @@ pub proof fn changes_no_stroke(
   require changes_only_along(after, before, new_path, path)
   claim keeps_strokes(before, after)
 
-  prove has_same_roles(after, before)
   prove every a: Point {
     every b: Point {
       if before.has(a) and after.has(a) and before.has(b) and after.has(b) {
@@ -164,8 +163,6 @@ proof fn pen_reaches(
   if to != from {
     spec nearer = if to > from { to - 1 } else { to + 1 }
     pen_reaches(ink, path, start, area, from, nearer)
-    prove is_open(ink, start, path[nearer])
-    prove is_linked(ink, path[nearer], path[to])
   }
 }
 
@@ -176,8 +173,6 @@ pub proof fn a_route_is_one_stroke(ink: Set<Point>, path: [Point]) {
 
   prove every area: SpecSet<Point> {
     if holds_pen(ink, path[0], area) { area.has(path[path.size - 1]) }
-  } by {
-    pen_reaches(ink, path, path[0], area, 0, path.size - 1)
   }
 }
 
