@@ -3,7 +3,7 @@
 ## Open questions
 SPEC.md is a short brief, so these were decided without the owner.
 
-- **What is a text image?** One character for each pixel, and one color of ink: `#` is ink, `@` is locked ink, and `.` or a space is blank. A byte order mark at the start is skipped. Any other character is an error, not a guess.
+- **What is a text image?** One character for each pixel, and one color of ink: `#` is ink, `@` is locked ink, and `.` or a space is blank. A byte order mark at the start is skipped. Any other character is an error, not a guess. Lines end with LF or CR LF.
 - **Is the corner of a box a doubled corner?** Not unless the user asks, since boxes are nearly always meant.
 - **How large can a local edit be?** Three pixels, unless the user asks for another number. A bend that would take more is taken as meant, and isn't reported.
 - **Is a line still "exactly straight" where it meets other ink?** Its steps are left alone if they're straight apart from the junction or solid pixel that it ends on. A doubled corner at that end is erased, unless the line runs on through it into that ink. Two true lines that overlap can also make doubled corners between them. Those can't be told from any others, so they're treated, though that takes a pixel from one of the lines.

@@ -47,7 +47,7 @@ Positions are (x,y) from (0,0) at the top left, so a positive slope goes down to
 | `--max-pixels N` | Sets the most pixels that one edit may change, from 1 to 6. The default is 3. |
 | `--all-corners` | Treats the square corners of boxes as doubled too. |
 
-It exits with 0 whether or not it finds flaws, with 1 if the image has an unknown character, with 2 for a wrong option or an unreadable file, and with 3 if it can't write. A picture of 1024 by 1024 takes about two seconds.
+It exits with 0 whether or not it finds flaws, with 1 if the image has an unknown character, with 2 for a wrong option or an unreadable file, and with 3 if it can't write. A picture of 1024 by 1024 takes two to four seconds.
 
 ## What it looks for
 - A **doubled corner** is a pixel that a stroke doesn't need, since those on each side of it touch.
@@ -57,22 +57,34 @@ It exits with 0 whether or not it finds flaws, with 1 if the image has an unknow
 Each flaw gets the smallest edit that's safe. If none is, the smallest is listed as rejected, with the reason. The edits are made one flaw at a time, so their total may not be the least possible. NOTES.md says which shapes are taken as deliberate.
 
 ## What's proved
-Whatever edits are proposed, for any picture:
-- No endpoint, junction or locked pixel is moved or erased.
-- Nothing is broken or joined: two pixels that stay where they were drawn are connected afterward exactly if they were before.
-- An edit changes just the pixels that it lists, and a rejected one changes none.
-- A pixel moves only from where it was drawn, by one cell, to a cell that was drawn blank.
+The numbers are those of the rules in NOTES.md. Whatever edits are proposed, for any picture:
+- No endpoint, junction, solid or locked pixel is moved or erased (2). The cleaned picture has just the same endpoints, junctions and solid pixels, and each junction has as many arms as it had.
+- Nothing is broken or joined (3). Two pixels that stay where they were drawn are connected afterward exactly if they were before, and they're on one stroke exactly if they were before. That holds in a closed outline, and for strokes that meet somewhere else.
+- Every stroke ends on the pixels that it did, even on a solid area (2).
+- The edits that weren't rejected, all together, are the whole difference between the drawing and the cleaned picture, and every pixel that they list does differ (4).
+- Each move is from where a pixel was drawn to a cell that touches it and was drawn blank, so no pixel is moved again (6).
 
-These are about the picture in memory. Reading it, printing the report and writing the copy are only tested.
+From the text that's read to the copy that's saved:
+- The reader accepts just the texts that NOTES.md describes, and finds just the ink and the locks that they show.
+- The copy is valid text that the reader accepts, and it reads back as the cleaned picture, with the same locks (4). The report is made from the same edits.
+- Saving the copy is the only way that the program changes a file, and it first asks whether that file is the image (7).
+
+And of the runs:
+- Laid end to end, a stroke's runs are the whole stroke, in order, and each begins on the last pixel of the one before (1).
+
+The proofs stop at the printed report, and at the calls that read and save files. They don't say that any edit is ever made, or that the program never panics.
 
 ## What's checked as it runs
-Every pixel of a run is checked against the run's line before it's called straight, and it's proved that no run skips that check.
+Every pixel of a run is checked against the run's line before it's called straight, and it's proved that no run skips that check (1).
 
 ## What's only tested
-- That every straight run is recognized, with its smallest slope terms. This is compared with trying all slopes on short paths.
-- That no edit closes a loop between strokes that already meet somewhere else, opens one, or makes a new junction.
-- Finding the flaws, that no smaller edit was missed, and that a true line is left alone.
-- That the printed edits, made by hand, give the cleaned copy, and that the image itself is never overwritten.
+- That the strokes in the report cover all the thin ink, and that every straight run is recognized, with its smallest slope terms. Runs are compared with trying all slopes on short paths.
+- That a true line is left alone (5): by itself, ending on a solid area, ending on or crossing a row or a column, and beside strokes that are edited. Where two slanted lines meet, only their steps are tested, since they can make a doubled corner (see NOTES.md).
+- Finding the flaws, that no smaller edit was missed, and that no pixel is moved off the picture.
+- That a paint bucket would fill as many separate areas afterward.
+- That the report prints what was found, so that its edits, made by hand, give the cleaned copy (4).
+- That the copy keeps the image's byte order mark, line endings and blanks.
+- Telling that a file is the image, under another name or as standard input (7). The program can't tell where text from a pipe came from, so `cat a | line-doctor -o a` does replace a.
 
 ## The code
 | In src/ | What it does |

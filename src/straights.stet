@@ -4,8 +4,8 @@
 // pixel beside the one that the artist's line went to, and mustn't count against the line:
 //
 //   ##....%%
-//   ..###.%%
-//   .....#%%   The stroke ends here,
+//   ..##..%%
+//   ....##%%   The stroke ends here,
 //   ......%%   and the line went on to here.
 import ./point { Point }
 import ./roles { role }
