@@ -111,6 +111,14 @@ test "the image itself is never overwritten" with scenarios {
   })
 }
 
+test "the image isn't overwritten when it's piped in" with scenarios {
+  message = "line-doctor: --out is the image itself, so choose another name\n"
+  with_tool(() => {
+    expect run_command("-o in", input: sketch) == CommandResult { exit_code: 2, stderr: message }
+    expect read_file("in") == sketch
+  })
+}
+
 test "a copy that can't be saved is an error, and a bad picture saves none" with scenarios {
   with_tool(() => {
     expect run_command("in -o missing/clean").exit_code == 3
