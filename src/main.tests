@@ -1,5 +1,6 @@
 // These tests run the real main on a simulated machine.
 import server/scenarios { CommandResult, check_all_or_nothing, read_file, run_command, write_file }
+import ./sketches { doodle }
 
 const sketch = """
   ##..........
@@ -116,6 +117,26 @@ test "the image isn't overwritten when it's piped in" with scenarios {
   with_tool(() => {
     expect run_command("-o in", input: sketch) == CommandResult { exit_code: 2, stderr: message }
     expect read_file("in") == sketch
+  })
+}
+
+test "a piped image is never lost, and any other file can take its copy" (
+  seed: u16,
+  has_title: Bool,
+) with scenarios {
+  input = doodle(Int(seed), 12, 2)
+  saved = if has_title { "A title\n{input}" } else { input }
+  with_tool(() => {
+    write_file("image", saved)
+    write_file("other", doodle(Int(seed), 13, 2))
+    expect run_command("-o other", input: input).exit_code == 0
+    expect run_command("-o other", input: input).exit_code == 0
+    expect run_command("-o new", input: input).exit_code == 0
+    expect read_file("other") == read_file("new")
+
+    is_harmless = read_file("new") == saved
+    expect run_command("-o image", input: input).exit_code == if is_harmless { 0 } else { 2 }
+    expect read_file("image") == saved
   })
 }
 

@@ -41,6 +41,26 @@ for name in in symbolic hard; do
 done
 diff original in
 
+# It's safe however its text arrives, even if a script has already read a title from it.
+mkfifo pipe
+cp original untitled
+{ echo 'A title'; cat original; } > titled
+for saved in untitled titled; do
+  if [ $saved = titled ]; then skip='read -r _'; else skip=true; fi
+  for way in \
+    "{ $skip; \"\$PROGRAM\" -o image; } < image" \
+    "{ $skip; \"\$PROGRAM\" -o image; } <> image" \
+    "cat image | { $skip; \"\$PROGRAM\" -o image; }" \
+    "cat image | { $skip; \"\$PROGRAM\" /dev/stdin -o image; }" \
+    "{ $skip; cat; } < image > pipe & \"\$PROGRAM\" pipe -o image"
+  do
+    cp $saved image
+    expect_exit 2 sh -c "$way"
+    expect_text err 'is the image itself'
+    diff $saved image
+  done
+done
+
 expect_exit 2 "$PROGRAM" missing
 expect_text err 'no such file or folder'
 
