@@ -7,6 +7,7 @@ SPEC.md is a short brief, so these were decided without the owner.
 - **Is the corner of a box a doubled corner?** Not unless the user asks, since boxes are nearly always meant.
 - **How large can a local edit be?** Three pixels, unless the user asks for another number. A bend that would take more is taken as meant, and isn't reported.
 - **Is a line still "exactly straight" where it meets other ink?** Its steps are left alone if they're straight apart from the junction or solid pixel that it ends on. A doubled corner at that end is erased, unless the line runs on through it into that ink. Two true lines that overlap can also make doubled corners between them. Those can't be told from any others, so they're treated, though that takes a pixel from one of the lines.
+- **Which file is "my own" when the image comes through a pipe?** Any file that ends with the text that came in. `--out` won't change such a file, even if it's only a duplicate. If the pipeline altered the text, its file isn't recognized. The alternative is never to replace a file when the image is piped, which would stop the same command from being run twice.
 
 ## Rules that must always hold
 1. A run is called straight only if one exact line, with whole-number slope terms, accounts for all its pixels.

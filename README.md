@@ -84,7 +84,7 @@ Every pixel of a run is checked against the run's line before it's called straig
 - That a paint bucket would fill as many separate areas afterward.
 - That the report prints what was found, so that its edits, made by hand, give the cleaned copy (4).
 - That the copy keeps the image's byte order mark, line endings and blanks.
-- Telling that a file is the image, under another name or as standard input (7). The program can't tell where text from a pipe came from, so `cat a | line-doctor -o a` does replace a.
+- Telling that a file is the image, under another name, as standard input or through a pipe (7). A pipe's file is known only by its text, so `tr x '#' < a | line-doctor -o a` does replace a.
 
 ## The code
 | In src/ | What it does |

@@ -25,7 +25,7 @@ claim never uses files except [files.read, save_copy]
 // The ways that a run can fail. A Text is the message for the user.
 type Failure = bad_picture(Text) | read_failed(Text) | write_failed(Text) | would_overwrite
 
-// `stat` tells which file the text came from, unless it came from a pipe or a terminal.
+// `stat` tells which file the text came from. Standard input has one only if it's a whole file.
 data Source { text: Text, stat: io.Stat? }
 
 fn read_source(file: cli.FileOrDash?) -> Source {
@@ -44,6 +44,18 @@ fn is_source(path: Path, source: Source) -> Bool {
   source.stat is some(original) and io.stat(path) is some(other) and original.is_same_file(other)
 }
 
+// A stream doesn't say which file it came from, so any file that ends with its text may be that
+// one. If the copy is the same as that file, saving it loses nothing.
+fn would_lose_stream(path: Path, source: Source, cleaned: [u8]) -> Bool {
+  if source.stat?.kind == :file or source.text.is_empty() { return false }
+
+  other = io.stat(path) else return false
+  if other.kind != :file or other.size < source.text.size { return false }
+
+  held = io.read(path)
+  held.ends_with(source.text) and held != cleaned
+}
+
 fn save_copy(path: Path, source: Source, cleaned: [u8]) {
   claim before io.save_or_print(target, _) {
     any is_source(checked, original) returned false {
@@ -51,9 +63,18 @@ fn save_copy(path: Path, source: Source, cleaned: [u8]) {
     }
   }
 
+  claim before io.save_or_print(target, _) {
+    any would_lose_stream(checked, original, written) returned false {
+      identical(target, some(checked)) and identical(original, source) and written == cleaned
+    }
+  }
+
   claim never uses files except [files.read, io.save_or_print]
 
-  if is_source(path, source) { fail Failure.would_overwrite }
+  if is_source(path, source) or would_lose_stream(path, source, cleaned) {
+    fail Failure.would_overwrite
+  }
+
   io.save_or_print(path, add => add(cleaned))
 }
 
