@@ -54,6 +54,15 @@ test "a stroke that ends on a solid area still ends on the same pixel of it" {
   expect strokes.follow_all(chart.canvas.ink)[0].pixels[0] == Point { x: 3, y: 1 }
 }
 
+test "evening out the steps doesn't make a doubled corner" {
+  rows = each(
+    "#/.##/...#/...#/...@/...#/....#/....@/.....##@/........#/.........##/...........#",
+    drawing(stair("3 2 4 3v 4v 1 1 1")),
+  )
+  chart = examine(sketch(rows), Settings { max_pixels: 1 })
+  expect chart.findings.all(finding => finding.flaw is not :doubled_corner)
+}
+
 // Turns and mirrors a path that starts at (0,0), in one of the eight ways.
 fn oriented(path: [Point], way: Int) -> List<Point> {
   far = path[path.size - 1]
