@@ -1,9 +1,10 @@
 // These tests hold the printed report and the cleaned copy to the rules in NOTES.md. They read both
 // as a user would.
+import random
 import ./doctor { Settings }
 import ./ruler { is_straight }
-import ./shapes { expect_same_shape, expect_same_strokes }
-import ./sketches { doodle, sketch }
+import ./shapes { corner_pixels, expect_same_shape, expect_same_strokes }
+import ./sketches { doodle, drawing, sketch, spelled, stair }
 
 fn whole_numbers(line: Str) -> List<Int> {
   spaced = line.bytes.map(byte => if byte.is_digit() or byte == '-' { byte } else { u8(' ') })
@@ -62,6 +63,15 @@ fn marked(chart: Chart, symbol: u8) -> Set<Point> {
   pixels
 }
 
+// Every corner that's reported, and every one that's left, was in the drawing.
+fn expect_no_new_corners(chart: Chart) {
+  drawn = corner_pixels(chart.canvas.drawn.ink)
+  expect drawn.has_all(corner_pixels(chart.canvas.ink))
+  for finding in chart.findings.filter(each => each.flaw is :doubled_corner) {
+    expect drawn.has_all(Set.of(finding.proposal.erased()))
+  }
+}
+
 // Returns how many edits were made.
 fn expect_rules_hold(source: Str, settings: Settings) -> Int {
   drawn = sketch(source)
@@ -77,6 +87,7 @@ fn expect_rules_hold(source: Str, settings: Settings) -> Int {
   expect_same_shape(drawn.ink, cleaned.ink)
   expect_same_strokes(drawn.ink, cleaned.ink)
   expect landmarks(cleaned.ink) == landmarks(drawn.ink)
+  expect_no_new_corners(chart)
   expect strokes.follow_all(cleaned.ink).size == strokes.follow_all(drawn.ink).size
   expect chart.findings.all(each => each.proposal.changes.size <= settings.max_pixels)
 
@@ -108,6 +119,21 @@ test "the rules hold for doodles whose strokes end on solid areas" {
   }
 
   expect edit_count >= 40
+}
+
+// Returns a stair of ten steps of any slope, with about a quarter of its pixels locked.
+fn rough_stair(seed: Int) -> Text {
+  var rng = random.new(seed)
+  rows = drawing(stair(spelled(List.filled_by(10, _ => rng.below(7) - 3)))).replace("/", "\n")
+  rows.bytes
+    .map(byte => if byte == '#' and rng.below(4) == 0 { u8('@') } else { byte })
+    .utf8_lossy()
+}
+
+test "no edit to a rough stair makes a corner" {
+  for seed in 0..2000 {
+    expect_no_new_corners(doctor.examine(sketch(rough_stair(seed)), Settings {}))
+  }
 }
 
 test "an empty picture" {

@@ -79,6 +79,13 @@ fn solid_pixels(ink: Set<Point>) -> Set<Point> {
   solid
 }
 
+// Returns the pixels where a thin stroke goes around a corner, whether it's square or doubled.
+pub fn corner_pixels(ink: Set<Point>) -> Set<Point> {
+  ink.difference(solid_pixels(ink)).filter(pixel => {
+    ways_from(ink, pixel) is [a, b] and (a.x - b.x).abs() <= 1 and (a.y - b.y).abs() <= 1
+  })
+}
+
 // Follows each way out of each of the `stops` until it meets another, and counts the pairs.
 fn next_stops(ink: Set<Point>, stops: Set<Point>) -> Map<(Point, Point), Int> {
   var pairs = Map<(Point, Point), Int>()
