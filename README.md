@@ -80,7 +80,7 @@ Every pixel of a run is checked against the run's line before it's called straig
 ## What's only tested
 - That the strokes in the report cover all the thin ink, and that every straight run is recognized, with its smallest slope terms. Runs are compared with trying all slopes on short paths.
 - That a true line is left alone (5): by itself, ending on a solid area, ending on or crossing a row or a column, and beside strokes that are edited. Where two slanted lines meet, only their steps are tested, since they can make a doubled corner (see NOTES.md).
-- Finding the flaws, that no smaller edit was missed, and that no pixel is moved off the picture.
+- Finding the flaws, that no smaller edit was missed, that no edit makes a corner, and that no pixel is moved off the picture.
 - That a paint bucket would fill as many separate areas afterward.
 - That the report prints what was found, so that its edits, made by hand, give the cleaned copy (4).
 - That the copy keeps the image's byte order mark, line endings and blanks.

@@ -82,6 +82,12 @@ data Mend { suggestion: Suggestion, rank: (Int, Bool, Int, Int) }
 // Returns none unless the edit joins parts into a line, or takes off at least as much roughness
 // as it changes pixels without needing more parts. Anything else just pushes the flaw along.
 fn judge(stair: [Point], goal: Span, changes: [Change]) -> Mend? {
+  around = steps_around(stair, changes)
+  proposal = Edit { path: stair[around.first..=around.last], changes }
+
+  // The search doesn't look beyond the goal, so it may have made a corner at either end of it.
+  if stairs.split(proposal.new_path()).size > 1 { return none }
+
   mended = changed(stair, changes)
   part_count = parts.count(mended)
   roughness = stairs.roughness(mended)
@@ -91,8 +97,6 @@ fn judge(stair: [Point], goal: Span, changes: [Change]) -> Mend? {
   smooths = saved_parts >= 0 and stairs.roughness(stair) - roughness >= changes.size
   if not makes_line and not smooths { return none }
 
-  around = steps_around(stair, changes)
-  proposal = Edit { path: stair[around.first..=around.last], changes }
   is_kinked = not is_straight(evened) and parts.gradual_trend(evened) == 0
   Mend {
     suggestion: Suggestion { flaw: diagnosis(evened, proposal), proposal },
