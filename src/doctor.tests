@@ -41,6 +41,12 @@ test "a flaw whose edits are all refused is reported, and left as it is" {
   }
 }
 
+test "a rejected edit is listed once, though it would have closed two seams" {
+  drawn = drawing(stair("3 2 4 1 3 2 1"))
+  expect verdicts(examined(drawn)) == "wobble made"
+  expect verdicts(examined(drawn.replace("#", "@"))) == "wobble locked"
+}
+
 test "if the best edit is refused, the next best is made" {
   chart = examined("##/..##@/.....#/......##/........##")
   expect verdicts(chart) == "wobble made"
