@@ -72,6 +72,12 @@ fn expect_no_new_corners(chart: Chart) {
   }
 }
 
+// No edit is listed twice, whether it was made or rejected.
+fn expect_no_repeats(chart: Chart) {
+  edits = chart.findings.map(each => each.proposal.changes.map(describe_change).sorted())
+  expect Set.of(edits).size == edits.size
+}
+
 // Returns how many edits were made.
 fn expect_rules_hold(source: Str, settings: Settings) -> Int {
   drawn = sketch(source)
@@ -88,6 +94,7 @@ fn expect_rules_hold(source: Str, settings: Settings) -> Int {
   expect_same_strokes(drawn.ink, cleaned.ink)
   expect landmarks(cleaned.ink) == landmarks(drawn.ink)
   expect_no_new_corners(chart)
+  expect_no_repeats(chart)
   expect strokes.follow_all(cleaned.ink).size == strokes.follow_all(drawn.ink).size
   expect chart.findings.all(each => each.proposal.changes.size <= settings.max_pixels)
 
@@ -133,6 +140,13 @@ fn rough_stair(seed: Int) -> Text {
 test "no edit to a rough stair makes a corner" {
   for seed in 0..2000 {
     expect_no_new_corners(doctor.examine(sketch(rough_stair(seed)), Settings {}))
+  }
+}
+
+test "no edit is listed twice, in any locked stair of seven steps of up to four pixels" {
+  for code in 0..1 << 14 {
+    rows = drawing(stair(spelled(List.filled_by(7, at => (code >> (2 * at)) & 3))))
+    expect_no_repeats(doctor.examine(sketch(rows.replace("#", "@")), Settings { max_pixels: 1 }))
   }
 }
 
