@@ -11,6 +11,7 @@ pub type Chart {
   pub readonly canvas: Canvas,
   pub readonly findings: List<Finding> = [],
   pub readonly edit_count: Int = 0,
+  rejections: Set<List<Change>> = Set(),  // the changes of each rejected finding
 }
   // The listed changes, all together, turn the drawing into the cleaned picture.
   claim is_redrawn(@canvas.drawn.ink, listed_changes(@findings), @canvas.ink)
@@ -51,8 +52,15 @@ pub fn Chart.treat(edit self, max_pixels: Int, of_size: fn(Int) -> List<Suggesti
     }
   }
 
-  if rejected is some(finding) { @findings.push(finding) }
+  // One flaw can show in two places, which then both ask for the same edit.
+  if rejected is some(finding) and @rejections.add(finding.proposal.changes) {
+    @findings.push(finding)
+  }
+
   none
 }
 
-pub fn Chart.forget_rejections(edit self) { @findings.retain(finding => finding.refusal is none) }
+pub fn Chart.forget_rejections(edit self) {
+  @findings.retain(finding => finding.refusal is none)
+  @rejections.clear()
+}
