@@ -153,6 +153,12 @@ test "a shallow true line and a steep one that meet both keep their steps" {
   })
 }
 
+test "a true line is left alone where it bends into another" {
+  (first, second) = ("3 5 5 5 4 5 5 5 3", "2 2 2 2 2 2 2 2 2 2 2 2 2 2 2 2 2 2")
+  expect is_straight(stair(first)) and is_straight(stair(second))
+  expect examined(drawing(stair("{first} {second}"))).findings.is_empty()
+}
+
 test "a true line isn't bent toward the pixel that its stroke ends on" {
   rows =
     each("......#/......#/......#/....###/...#..#/.##...#/#.....#", "##/.###/.#/.#", "##/.##/.##")
