@@ -1,3 +1,4 @@
+import arrays
 import ./point { Point }
 import ./ruler { is_straight }
 import ./sketches { doodle, drawing, sketch, stair, steps_of, true_line }
@@ -157,6 +158,54 @@ test "a true line is left alone where it bends into another" {
   (first, second) = ("3 5 5 5 4 5 5 5 3", "2 2 2 2 2 2 2 2 2 2 2 2 2 2 2 2 2 2")
   expect is_straight(stair(first)) and is_straight(stair(second))
   expect examined(drawing(stair("{first} {second}"))).findings.is_empty()
+}
+
+// Draws straight from each corner to the next, as a paint program's line tool does.
+fn ruled(corners: [Point]) -> List<Point> {
+  var pixels = List<Point>()
+  for at in 1..corners.size {
+    way = corners[at].minus(corners[at - 1])
+    moves = max(way.x.abs(), way.y.abs())
+    for done in 0..=moves {
+      x = (2 * way.x * done + moves).floor_div(2 * moves)
+      y = (2 * way.y * done + moves).floor_div(2 * moves)
+      pixels.push(corners[at - 1].plus(Point { x, y }))
+    }
+  }
+
+  pixels
+}
+
+fn on_circle(radius: Int, degrees: Int) -> Point {
+  angle = F64(degrees).to_radians()
+  [x, y] = arrays.map([angle.cos(), angle.sin()], part => {
+    (F64(radius) * (1.0 + part)).round().to_int_clamped(0, 2 * radius)
+  })
+
+  Point { x, y }
+}
+
+test "two true lines of 40 pixels that meet at a clear angle both keep their steps" {
+  turn = each(30, 45, 60, 75, 90, 105, 120, 135)
+  for start in 0..360 {
+    corners = [on_circle(40, start), Point { x: 40, y: 40 }, on_circle(40, start + 180 + turn)]
+    expect examined(drawing(ruled(corners))).findings.all(each => each.flaw is :doubled_corner)
+  }
+}
+
+test "the long sides of a polygon keep their steps" {
+  sides = each(3..=6)
+  for radius in [24, 31, 40] {
+    for start in 0..360 / sides {
+      corners = List.filled_by(sides + 1, at => on_circle(radius, start + at * 360 / sides))
+      expect examined(drawing(ruled(corners))).findings.all(each => each.flaw is :doubled_corner)
+    }
+  }
+}
+
+test "a wobble is still treated in a side of a bend" {
+  other_side = " 2v".repeat(12)
+  expect cleaned_steps("3 3 3 4 2 3 3 3 3 3{other_side}") == "3 3 3 3 3 3 3 3 3 3{other_side}"
 }
 
 test "a true line isn't bent toward the pixel that its stroke ends on" {
