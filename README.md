@@ -79,7 +79,7 @@ Every pixel of a run is checked against the run's line before it's called straig
 
 ## What's only tested
 - That the strokes in the report cover all the thin ink, and that every straight run is recognized, with its smallest slope terms. Runs are compared with trying all slopes on short paths.
-- That a true line is left alone (5): by itself, ending on a solid area, ending on or crossing a row or a column, and beside strokes that are edited. Where two slanted lines meet, only their steps are tested, since they can make a doubled corner (see NOTES.md).
+- That a true line is left alone (5): by itself, ending on a solid area, ending on or crossing a row or a column, and beside strokes that are edited. For a polygon's long sides, and where two slanted lines meet, only their steps are tested, since they can make a doubled corner. Short sides, and lines that overlap, can be edited (see NOTES.md).
 - Finding the flaws, that no smaller edit was missed, that no edit makes a corner, and that no pixel is moved off the picture.
 - That a paint bucket would fill as many separate areas afterward.
 - That the report prints what was found, so that its edits, made by hand, give the cleaned copy (4).
@@ -92,7 +92,7 @@ Every pixel of a run is checked against the run's line before it's called straig
 | main, picture, format, report | The command line, the text image and what it means, and what's printed |
 | roles, strokes | Find endpoints and junctions, and follow the strokes between them |
 | ruler, runs | Recognize digital straight segments, and break a stroke into the fewest |
-| straights, stairs, parts, intent | Pass over straight strokes, measure the others' steps, and find where they stop being even |
+| straights, bends, stairs, parts, intent | Pass over straight strokes and sides, measure the others' steps, and find where they stop being even |
 | corners, bumps, steps, mends | Propose edits |
 | canvas, connection, routes | Accept or refuse each edit, with the proofs |
 | doctor, chart | Go over the picture, and record the findings |

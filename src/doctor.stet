@@ -35,7 +35,7 @@ fn treat(edit chart: Chart, stroke: Stroke, settings: Settings) {
 
   edit_count = chart.edit_count
   corners.treat(edit chart, stroke, settings.cuts_square_corners)
-  if straights.has_even_steps(chart.canvas.drawn.ink, stroke) { return }
+  if straights.has_even_steps(chart.canvas.drawn.ink, stroke.pixels) { return }
 
   if chart.edit_count == edit_count { bumps.treat(edit chart, stroke, settings.max_pixels) }
   if chart.edit_count == edit_count { steps.treat(edit chart, stroke, settings.max_pixels) }

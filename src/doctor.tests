@@ -1,4 +1,5 @@
 import arrays
+import ./bends
 import ./point { Point }
 import ./ruler { is_straight }
 import ./sketches { doodle, drawing, sketch, stair, steps_of, true_line }
@@ -270,4 +271,10 @@ test "a symmetric outline stays symmetric" {
   expect chart.edit_count > 0
   expect ink.all(pixel => ink.has(Point { x: 2 * half_width - pixel.x, y: pixel.y }))
   expect ink.all(pixel => ink.has(Point { x: pixel.x, y: 2 * half_height - pixel.y }))
+}
+
+test "a circle has no bend, so all its steps are examined" {
+  for radius in 2..100 {
+    expect bends.find(strokes.follow_all(Set.of(ellipse(radius, radius, false)))[0]).is_empty()
+  }
 }

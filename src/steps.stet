@@ -1,4 +1,5 @@
 // Treats a stroke's uneven steps: wobbles in its straight parts, and reversals in its curves.
+import ./bends
 import ./chart { Chart }
 import ./edits { changed }
 import ./intent
@@ -7,18 +8,21 @@ import ./parts
 import ./point { Point }
 import ./runs { step_sizes }
 import ./stairs
+import ./straights
 import ./strokes { Stroke }
 
 pub fn treat(edit chart: Chart, stroke: Stroke, max_pixels: Int) {
   // A ring starts with its top step, which its last stair also needs.
   overlap = if stroke.is_ring { step_sizes(stroke.pixels)[0] } else { 1 }
   path = stroke.pixels + stroke.pixels[1..overlap]
-  for span in stairs.split(path) {
+  side_ends = bends.find(stroke)
+  for span in stairs.split(path).flat_map(whole => bends.cut(path, whole, side_ends)) {
     stair = path[span.first..=span.last]
 
     // If an edit to the stair before has shortened the step that they share, this one waits for
     // the next round.
     if not stair.all(pixel => chart.canvas.ink.has(pixel)) { continue }
+    if straights.has_even_steps(chart.canvas.ink, stair) { continue }
 
     sizes = step_sizes(stair)
     head = held_pixels(sizes[0], stroke.is_ring or span.first > 0)

@@ -12,9 +12,9 @@ import ./roles { role }
 import ./ruler { is_straight }
 import ./strokes { Stroke }
 
-// Returns true if the stroke is straight, leaving out any junction or solid pixel that it ends on.
-pub fn has_even_steps(ink: Set<Point>, stroke: Stroke) -> Bool {
-  pixels = stroke.pixels
+// Returns true if a stroke or a piece of one is straight, leaving out any junction or solid pixel
+// that it ends on.
+pub fn has_even_steps(ink: Set<Point>, pixels: [Point]) -> Bool {
   first = if is_shared(ink, pixels[0]) { 1 } else { 0 }
   end = pixels.size - if is_shared(ink, pixels[pixels.size - 1]) { 1 } else { 0 }
   first == end or is_straight(pixels[first..end])
@@ -23,9 +23,8 @@ pub fn has_even_steps(ink: Set<Point>, stroke: Stroke) -> Bool {
 // Returns true if one line runs all along the stroke, and on into the ink at each of its ends. Then
 // even a doubled corner at an end is only where the line enters that ink.
 pub fn is_true_line(ink: Set<Point>, stroke: Stroke) -> Bool {
-  if not has_even_steps(ink, stroke) { return false }
-
   pixels = stroke.pixels
+  if not has_even_steps(ink, pixels) { return false }
   if is_straight(pixels) { return true }
 
   inner = pixels[1..pixels.size - 1]
