@@ -247,6 +247,18 @@ test "a true line is left alone while the strokes beside it are edited" {
   expect edit_count >= 40
 }
 
+// Returns copies of a stair, each three rows below the last.
+fn hatching(steps: Str, count: Int) -> List<Point> {
+  List
+    .filled_by(count, at => 3 * at)
+    .flat_map(y => { stair(steps).map(pixel => pixel.plus(Point { x: 0, y })) })
+}
+
+test "hatching is mended in good time, though each stroke has to wait for the one below" {
+  chart = examined(drawing(hatching("2 2 4 1 1 2 2 2", 3000)))
+  expect chart.canvas.ink == Set.of(hatching("2 2 2 2 2 2 2 2", 3000))
+}
+
 // Returns the edge of a filled ellipse. A heavy one has every corner doubled.
 fn ellipse(half_width: Int, half_height: Int, is_heavy: Bool) -> List<Point> {
   (a, b) = (2 * half_width + 1, 2 * half_height + 1)
