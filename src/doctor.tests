@@ -259,6 +259,13 @@ test "hatching is mended in good time, though each stroke has to wait for the on
   expect chart.canvas.ink == Set.of(hatching("2 2 2 2 2 2 2 2", 3000))
 }
 
+test "strokes that wait for one another are mended in good time, whichever way they lie" {
+  way = each(0..8)
+  (drawn, mended) = (hatching("2 2 4 1 1 2 2 2", 1500), hatching("2 2 2 2 2 2 2 2", 1500))
+  chart = examined(drawing(oriented(drawn, way)))
+  expect chart.canvas.ink == Set.of(oriented(mended, way))
+}
+
 // Returns the edge of a filled ellipse. A heavy one has every corner doubled.
 fn ellipse(half_width: Int, half_height: Int, is_heavy: Bool) -> List<Point> {
   (a, b) = (2 * half_width + 1, 2 * half_height + 1)

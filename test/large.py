@@ -26,6 +26,13 @@ def shaky_lines():
     return {(x, y) for x, y in ink if 0 <= y < SIZE}
 
 
+def hatching():
+    """Each stroke has a wobble that can't be mended until its neighbor's has been."""
+    rows = [y for y, size in enumerate((2, 2, 4, 1, 1, 2, 2, 2)) for _ in range(size)]
+    lefts, tops = range(0, SIZE - 16, 18), range(0, SIZE - 8, 3)
+    return {(left + x, top + y) for left in lefts for top in tops for x, y in enumerate(rows)}
+
+
 def piece_count(ink):
     left, count = set(ink), 0
     while left:
@@ -44,10 +51,11 @@ def as_text(ink):
     return "\n".join(rows) + "\n"
 
 
-for drawn in (noise(), shaky_lines()):
+for drawn in (noise(), shaky_lines(), hatching()):
     with open("in", "w") as file:
         file.write(as_text(drawn))
-    report = subprocess.check_output([os.environ["PROGRAM"], "in", "-o", "clean"], text=True)
+    command = [os.environ["PROGRAM"], "in", "-o", "clean"]
+    report = subprocess.check_output(command, text=True, timeout=60)
 
     edits = re.findall(r"^  (?:move|erase) \((\d+),(\d+)\)(?: to \((\d+),(\d+)\))?$", report, re.M)
     assert len(edits) > 1000, len(edits)
