@@ -18,13 +18,19 @@ pub fn examine(take drawn: Picture, settings: Settings) -> Chart {
   // So the claims of Chart and Canvas are about this picture.
   claim identical(result.canvas.drawn, old drawn)
 
-  var chart = Chart(drawn)
+  var chart = Chart(drawn), is_upward = false
   loop {
     chart.forget_rejections()
     edit_count = chart.edit_count
-    for stroke in strokes.follow_all(chart.canvas.ink) { treat(edit chart, stroke, settings) }
+    var round = strokes.follow_all(chart.canvas.ink)
+    if is_upward { round.reverse() }
+    for stroke in round { treat(edit chart, stroke, settings) }
 
-    if chart.edit_count == edit_count { return chart }
+    if chart.edit_count == edit_count and not is_upward { return chart }
+
+    // In close hatching, each stroke may be waiting for the next to get out of its way. Going down
+    // the picture would free only one of them in each round.
+    is_upward = not is_upward and chart.findings.any(each => each.refusal == :joins)
   }
 }
 
