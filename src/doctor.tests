@@ -49,6 +49,11 @@ test "a rejected edit is listed once, though it would have closed two seams" {
   expect verdicts(examined(drawn.replace("#", "@"))) == "wobble locked"
 }
 
+test "a locked doubled corner is still reported once the next one has been erased" {
+  expect verdicts(examined("##@/..#/..##/...#/...#"))
+    == "doubled_corner made, doubled_corner locked"
+}
+
 test "if the best edit is refused, the next best is made" {
   chart = examined("##/..##@/.....#/......##/........##")
   expect verdicts(chart) == "wobble made"
