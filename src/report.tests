@@ -4,7 +4,7 @@ import random
 import ./doctor { Settings }
 import ./ruler { is_straight }
 import ./shapes { corner_pixels, expect_same_shape, expect_same_strokes }
-import ./sketches { doodle, drawing, sketch, spelled, stair }
+import ./sketches { doodle, drawing, sketch, spelled, stair, walk }
 
 fn whole_numbers(line: Str) -> List<Int> {
   spaced = line.bytes.map(byte => if byte.is_digit() or byte == '-' { byte } else { u8(' ') })
@@ -147,6 +147,27 @@ test "no edit is listed twice, in any locked stair of seven steps of up to four 
   for code in 0..1 << 14 {
     rows = drawing(stair(spelled(List.filled_by(7, at => (code >> (2 * at)) & 3))))
     expect_no_repeats(doctor.examine(sketch(rows.replace("#", "@")), Settings { max_pixels: 1 }))
+  }
+}
+
+fn rejected_corners(chart: Chart) -> Set<Point> {
+  rejected =
+    chart.findings.filter(each => each.flaw is :doubled_corner and each.refusal is not none)
+  Set.of(rejected.flat_map(each => each.proposal.erased()))
+}
+
+// With every pixel locked, the report shows all the doubled corners that were drawn.
+test "a doubled corner that's left is listed as rejected, whichever pixel is locked" {
+  for code in 0..3.pow(7) {
+    path = walk(Point { x: 0, y: 0 }, List.filled_by(7, at => code / 3.pow(at) % 3))
+    rows = drawing(path).replace("/", "\n")
+    doubled = rejected_corners(doctor.examine(sketch(rows.replace("#", "@")), Settings {}))
+    for locked in doubled {
+      var lines = rows.lines().map(line => copy line.bytes)
+      lines[locked.y][locked.x] = '@'
+      chart = doctor.examine(sketch(lines.join("\n").utf8_lossy()), Settings {})
+      expect rejected_corners(chart) == doubled.intersection(corner_pixels(chart.canvas.ink))
+    }
   }
 }
 
