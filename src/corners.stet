@@ -6,6 +6,7 @@ import ./chart { Chart }
 import ./edits { Change, Edit, Suggestion }
 import ./parts
 import ./point { Point }
+import ./roles { links, role }
 import ./ruler { is_straight }
 import ./stairs
 import ./strokes { Stroke }
@@ -21,7 +22,7 @@ type Chain = List<Corner> where it.size > 0
 pub fn treat(edit chart: Chart, stroke: Stroke, cuts_square_corners: Bool) {
   (path, own) = stroke.unrolled()
   corners = find(path).filter(corner => {
-    cuts_square_corners or not is_square(chart.canvas.drawn.ink, path, corner.at)
+    cuts_square_corners or not is_square(chart.canvas.drawn.ink, corner.pixel)
   })
 
   chains = chained(corners).filter(chain => own.first <= chain[0].at <= own.last)
@@ -56,14 +57,24 @@ fn is_corner(path: [Point], at: Int) -> Bool {
 
 // The corner of a box has two more pixels in a line on each side. So has a tall step in a curve
 // that was drawn too heavily, but there the second of them is a doubled corner itself.
-fn is_square(ink: Set<Point>, path: [Point], at: Int) -> Bool {
-  has_long_arms(ink, path, at)
-    and [at - 2, at + 2].all(other => not is_corner(path, other) or has_long_arms(ink, path, other))
+// This looks only at the drawing, so that it gives the same answer in every round.
+fn is_square(drawn: Set<Point>, corner: Point) -> Bool {
+  has_long_arms(drawn, corner) and links(drawn, corner).all(arm => {
+    second = beyond(corner, arm)
+    is_next_corner = role(drawn, arm) is :middle and is_drawn_corner(drawn, second)
+    not is_next_corner or has_long_arms(drawn, second)
+  })
 }
 
-fn has_long_arms(ink: Set<Point>, path: [Point], at: Int) -> Bool {
-  [path[at - 1], path[at + 1]].all(arm => ink.has(arm.plus(arm.minus(path[at]))))
+fn is_drawn_corner(drawn: Set<Point>, pixel: Point) -> Bool {
+  role(drawn, pixel) is :middle and links(drawn, pixel) is [one, other] and one.touches(other)
 }
+
+fn has_long_arms(drawn: Set<Point>, corner: Point) -> Bool {
+  links(drawn, corner).all(arm => drawn.has(beyond(corner, arm)))
+}
+
+fn beyond(corner: Point, arm: Point) -> Point { arm.plus(arm.minus(corner)) }
 
 fn chained(corners: [Corner]) -> List<Chain> {
   var chains = List<Chain>(), first = 0
