@@ -47,7 +47,7 @@ Positions are (x,y) from (0,0) at the top left, so a positive slope goes down to
 | `--max-pixels N` | Sets the most pixels that one edit may change, from 1 to 6. The default is 3. |
 | `--all-corners` | Treats the square corners of boxes as doubled too. |
 
-It exits with 0 whether or not it finds flaws, with 1 if the image has an unknown character, with 2 for a wrong option or an unreadable file, and with 3 if it can't write. A picture of 1024 by 1024 takes two to four seconds.
+It exits with 0 whether or not it finds flaws, with 1 if the image has an unknown character, with 2 for a wrong option or an unreadable file, and with 3 if it can't write. A picture of 1024 by 1024 usually takes two to five seconds. Long, rough strokes are the slow case: a picture packed with them takes under a second at 256 by 256, and about 40 seconds at 1024 by 1024.
 
 ## What it looks for
 - A **doubled corner** is a pixel that a stroke doesn't need, since those on each side of it touch.
@@ -81,6 +81,7 @@ Every pixel of a run is checked against the run's line before it's called straig
 - That the strokes in the report cover all the thin ink, and that every straight run is recognized, with its smallest slope terms. Runs are compared with trying all slopes on short paths.
 - That a true line is left alone (5): by itself, ending on a solid area, ending on or crossing a row or a column, and beside strokes that are edited. For a polygon's long sides, and where two slanted lines meet, only their steps are tested, since they can make a doubled corner. Short sides, and lines that overlap, can be edited (see NOTES.md).
 - Finding the flaws, that no smaller edit was missed, that no edit makes a corner, and that no pixel is moved off the picture.
+- That a rejected edit is listed, and just once, and that no edit is larger than `--max-pixels`.
 - That a paint bucket would fill as many separate areas afterward.
 - That the report prints what was found, so that its edits, made by hand, give the cleaned copy (4).
 - That the copy keeps the image's byte order mark, line endings and blanks.
