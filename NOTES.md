@@ -6,7 +6,7 @@ SPEC.md is a short brief, so these were decided without the owner.
 - **What is a text image?** One character for each pixel, and one color of ink: `#` is ink, `@` is locked ink, and `.` or a space is blank. A byte order mark at the start is skipped. Any other character is an error, not a guess. Lines end with LF or CR LF.
 - **Is the corner of a box a doubled corner?** Not unless the user asks, since boxes are nearly always meant.
 - **How large can a local edit be?** Three pixels, unless the user asks for another number. A bend that would take more is taken as meant, and isn't reported.
-- **Is a line still "exactly straight" where it meets other ink?** Its steps are left alone if they're straight apart from the junction or solid pixel that it ends on. A doubled corner at that end is erased, unless the line runs on through it into that ink. Two true lines that overlap can also make doubled corners between them. Those can't be told from any others, so they're treated, though that takes a pixel from one of the lines. Where the two merge into one stroke, its steps may be evened out too. The alternative is to leave doubled corners alone wherever two lines could explain them, which would spare most real ones.
+- **Is a line still "exactly straight" where it meets other ink?** Its steps are left alone if they're straight apart from the junction or solid pixel that it ends on. A doubled corner at that end is erased, unless the line runs on through it into that ink. Two true lines that overlap can also make doubled corners between them. Those can't be told from any others, so they're treated, though that takes a pixel from one of the lines. Where the two merge into one stroke, its steps may be evened out too. The alternative is to leave doubled corners alone wherever two lines could explain them, but then many that were drawn by mistake would stay too.
 - **When is a straight side of a longer stroke "a line" (rule 5)?** When it meets the next side at a sharp point, or at a bend where the two part by more than 8 pixels, which is more than a circle's straight pieces do. Two lines of 40 pixels do that from a turn of about 20 degrees. Shorter sides and gentler bends can't be told from a curve, so they may be evened out as one: that happens to about 1 in 5 pairs of 10-pixel lines. Locking them prevents it. A lower number would spare more polygons, and miss more flaws in curves.
 - **Which file is "my own" when the image comes through a pipe?** Any file that ends with the text that came in. `--out` won't change such a file, even if it's only a duplicate. If the pipeline altered the text, its file isn't recognized. The alternative is never to replace a file when the image is piped, which would stop the same command from being run twice.
 

@@ -298,7 +298,7 @@ test "a symmetric outline stays symmetric" {
 }
 
 test "a circle has no bend, so all its steps are examined" {
-  for radius in 2..100 {
+  for radius in List.filled_by(98, at => at + 2) + [150, 211, 300] {
     expect bends.find(strokes.follow_all(Set.of(ellipse(radius, radius, false)))[0]).is_empty()
   }
 }
