@@ -1,4 +1,3 @@
-import arrays
 import ./bends
 import ./point { Point }
 import ./ruler { is_straight }
@@ -184,11 +183,12 @@ fn ruled(corners: [Point]) -> List<Point> {
 
 fn on_circle(radius: Int, degrees: Int) -> Point {
   angle = F64(degrees).to_radians()
-  [x, y] = arrays.map([angle.cos(), angle.sin()], part => {
-    (F64(radius) * (1.0 + part)).round().to_int_clamped(0, 2 * radius)
-  })
+  Point { x: scaled(radius, angle.cos()), y: scaled(radius, angle.sin()) }
+}
 
-  Point { x, y }
+// Takes -1 to 0, and 1 to the circle's far side.
+fn scaled(radius: Int, part: F64) -> Int {
+  (F64(radius) * (1.0 + part)).round().to_int_clamped(0, 2 * radius)
 }
 
 test "two true lines of 40 pixels that meet at a clear angle both keep their steps" {
