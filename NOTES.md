@@ -1,25 +1,32 @@
 # Notes
 
 ## Open questions
-SPEC.md is a short brief, so these were decided without the owner.
+The owner has settled the earlier ones, and the limits that they named are in README.md. These two were decided without the owner.
 
-- **What is a text image?** One character for each pixel, and one color of ink: `#` is ink, `@` is locked ink, and `.` or a space is blank. A byte order mark at the start is skipped. Any other character is an error, not a guess. Lines end with LF or CR LF.
-- **Is the corner of a box a doubled corner?** Not unless the user asks, since boxes are nearly always meant.
-- **How large can a local edit be?** Three pixels, unless the user asks for another number. A bend that would take more is taken as meant, and isn't reported.
-- **Is a line still "exactly straight" where it meets other ink?** Its steps are left alone if they're straight apart from the junction or solid pixel that it ends on. A doubled corner at that end is erased, unless the line runs on through it into that ink. Two true lines that overlap can also make doubled corners between them. Those can't be told from any others, so they're treated, though that takes a pixel from one of the lines. Where the two merge into one stroke, its steps may be evened out too. The alternative is to leave doubled corners alone wherever two lines could explain them, but then many that were drawn by mistake would stay too.
-- **When is a straight side of a longer stroke "a line" (rule 5)?** When it meets the next side at a sharp point, or at a bend where the two part by more than 8 pixels, which is more than a circle's straight pieces do. Two lines of 40 pixels do that from a turn of about 20 degrees. Shorter sides and gentler bends can't be told from a curve, so they may be evened out as one: that happens to about 1 in 5 pairs of 10-pixel lines. Locking them prevents it. A lower number would spare more polygons, and miss more flaws in curves.
-- **Which file is "my own" when the image comes through a pipe?** Any file that ends with the text that came in. `--out` won't change such a file, even if it's only a duplicate. If the pipeline altered the text, its file isn't recognized. The alternative is never to replace a file when the image is piped, which would stop the same command from being run twice.
+- **May a line jump over a cell?** An edit of four pixels or more can, as when the steps 1 3 3v 1 become a diagonal. The cell isn't covered, so the rule on covering allows it, but its color ends up across the line, against rule 8. So such an edit is refused, "as it would spoil the paint", if any paint touches a cell that it changes. That goes even where both sides are one color. The alternative is to recolor the cell, and list that as a new kind of change.
+- **When one edit covers several cells, which is "covered yet"?** They're judged one at a time, in the order that the moves are listed. So an edit may shorten a thin band from its tip inward, but is refused if it lists the inner cell first. The alternative is to try every order.
 
 ## Rules that must always hold
 1. A run is called straight only if one exact line, with whole-number slope terms, accounts for all its pixels.
 2. My endpoints, junctions and locked pixels stay where I drew them. So does the end of a stroke on a solid area.
 3. No edit breaks a stroke, and none joins two strokes. That goes for a closed outline too, and for strokes that already meet somewhere else.
-4. The cleaned copy differs from my picture by exactly the pixels that are listed.
-5. A line that is already exactly straight is left alone. The open questions say what counts as one where lines meet.
+4. The cleaned copy differs from my picture by exactly the pixels that are listed. Those changes, made by hand with their colors, give exactly the copy.
+5. A line that is already exactly straight is left alone. README.md's limits say what counts as one where lines meet.
 6. No pixel ends up more than one cell from where I drew it.
 7. My own file is never overwritten.
+8. No color leaks across a line, and no patch of paint is wiped out or cut in two.
+9. A locked cell never changes, whether it's ink, paint or blank.
+
+They all hold for a colored sprite as they do for one ink.
 
 ## Other rules
+- A text image has one character for each pixel. A byte order mark at the start is skipped, and lines end with LF or CR LF. An unknown character is an error, not a guess, and without `--ink` the error mentions `--ink`.
+- With `--ink COLORS`, every visible ASCII character is a color, except that `.` and a space are blank and `@` is locked ink. The named colors together form the strokes. The others are paint, which counts as blank in finding strokes, runs and flaws.
+- The picture is as wide as its longest row, and shorter rows end in blanks.
+- A moved pixel keeps its color. A cell that ink leaves is colored by a vote of the cells that share a side with it, lie inside the picture, and are ink in neither the drawing nor the cleaned copy. Blank votes like any color, whether it's a dot or a space. The commonest wins, and a tie goes to the first of above, left, right and below. With no voters, the cell becomes blank.
+- Two paint cells of one color are linked if they share a side, or share a corner whose other two cells weren't both drawn as ink. A patch is the cells that links connect. A move may cover a paint cell only if it has a link, and the cells that it's linked to stay connected without it, within the eight around it. Only paint that was drawn, and isn't covered yet, counts.
+- Ink under a `--lock` is treated and marked like `@`, but keeps its own character in the copy. Locked paint or blank is never covered, and has no mark of its own.
+- Where several reasons refuse an edit, those about the ink come first, then a locked cell that it would cover, and then the paint.
 - Pixels that share a side or a corner are connected. A stroke goes around a corner and not across it where it could do either, so a doubled corner isn't a junction.
 - Ink in a filled square of four pixels is solid. Strokes end there, and it's never edited.
 - The runs in the report are those of the picture as it was drawn. Neighboring runs share a pixel, and a closed loop's begin at the left of its top row.

@@ -56,6 +56,14 @@ It exits with 0 whether or not it finds flaws, with 1 if the image has an unknow
 
 Each flaw gets the smallest edit that's safe. If none is, the smallest is listed as rejected, with the reason. The edits are made one flaw at a time, so their total may not be the least possible. NOTES.md says which shapes are taken as deliberate.
 
+## Limits
+- The corner of a box isn't a doubled corner, unless you pass `--all-corners`.
+- An edit changes at most three pixels, or `--max-pixels`. A bend that would take more is taken as meant, and isn't reported.
+- Where a true line meets other ink, its steps are left alone if they're straight apart from the junction or solid pixel that it ends on. A doubled corner at that end is erased, unless the line runs on through it into that ink.
+- Two true lines that overlap can make doubled corners between them. Those can't be told from any others, so they're treated, though that takes a pixel from one of the lines. Where the two merge into one stroke, its steps may be evened out too.
+- A straight side of a longer stroke counts as a line if it meets the next side at a sharp point, or at a bend where the two part by more than 8 pixels. Two lines of 40 pixels do that from a turn of about 20 degrees. Shorter sides and gentler bends can't be told from a curve, so they may be evened out as one: that happens to about 1 in 5 pairs of 10-pixel lines. Locking them prevents it.
+- When the image comes through a pipe, `--out` won't change any file that ends with its text, even if it's only a duplicate. If the pipeline altered the text, its file isn't recognized.
+
 ## What's proved
 The numbers are those of the rules in NOTES.md. Whatever edits are proposed, for any picture:
 - No endpoint, junction, solid or locked pixel is moved or erased (2). The cleaned picture has just the same endpoints, junctions and solid pixels, and each junction has as many arms as it had.
@@ -79,7 +87,7 @@ Every pixel of a run is checked against the run's line before it's called straig
 
 ## What's only tested
 - That the strokes in the report cover all the thin ink, and that every straight run is recognized, with its smallest slope terms. Runs are compared with trying all slopes on short paths.
-- That a true line is left alone (5): by itself, ending on a solid area, ending on or crossing a row or a column, and beside strokes that are edited. For a polygon's long sides, and where two slanted lines meet, only their steps are tested, since they can make a doubled corner. Short sides, and lines that overlap, can be edited (see NOTES.md).
+- That a true line is left alone (5): by itself, ending on a solid area, ending on or crossing a row or a column, and beside strokes that are edited. For a polygon's long sides, and where two slanted lines meet, only their steps are tested, since they can make a doubled corner. Short sides, and lines that overlap, can be edited (see Limits).
 - Finding the flaws, that no smaller edit was missed, that no edit makes a corner, and that no pixel is moved off the picture.
 - That a rejected edit is listed, and just once, and that no edit is larger than `--max-pixels`.
 - That a paint bucket would fill as many separate areas afterward.
