@@ -16,12 +16,13 @@ import ./routes { changes_no_stroke, changes_only_along, is_route, keeps_strokes
 pub type Canvas { pub readonly drawn: Picture, pub readonly ink: Set<Point> }
   // Endpoints, junctions and locked pixels stay where they were drawn.
   claim every pixel in @drawn.ink {
-    if @drawn.locked.has(pixel)
-        or is_endpoint(@drawn.ink, pixel)
-        or is_junction(@drawn.ink, pixel) {
+    if @drawn.is_locked(pixel) or is_endpoint(@drawn.ink, pixel) or is_junction(@drawn.ink, pixel) {
       @ink.has(pixel)
     }
   }
+
+  // No other locked cell is covered.
+  claim every pixel in @ink { @drawn.ink.has(pixel) or not @drawn.is_locked(pixel) }
 
   // No pixel changes its role. So an outline can't be cut open, which would make two ends, and
   // strokes that already meet can't be joined again, which would make a junction.
@@ -58,6 +59,7 @@ pub table Refusal | reason: Str {
   breaks          | "it would break the stroke"
   reshapes        | "it would change a junction, or thicken a stroke"
   moves_end       | "it would move the end of a stroke"
+  covers_lock     | "it would cover a locked cell"
 }
 
 pub fn Canvas.new(take drawn: Picture) -> Canvas { Canvas { ink: drawn.ink, drawn } }
@@ -119,7 +121,7 @@ fn Canvas.refusal(self, proposal: Edit) -> Refusal? {
 
   erased = proposal.erased()
   added = proposal.added()
-  if erased.any(pixel => @drawn.locked.has(pixel)) { return :locked }
+  if erased.any(pixel => @drawn.is_locked(pixel)) { return :locked }
   if erased.any(pixel => not @drawn.ink.has(pixel)) { return :already_edited }
   if erased.any(pixel => role(@drawn.ink, pixel) is not :middle) { return :anchored }
   if added.any(pixel => @ink.has(pixel)) { return :joins }
@@ -128,7 +130,10 @@ fn Canvas.refusal(self, proposal: Edit) -> Refusal? {
   // The ink around a new pixel was connected before, and that around an erased one still will be.
   if not holds_together(proposal.path, added, @ink, erased) { return :joins }
   if not holds_together(proposal.new_path(), erased, @ink, erased) { return :breaks }
-  trial(@ink, proposal)
+  if trial(@ink, proposal) is some(refusal) { return refusal }
+
+  if added.any(cell => @drawn.is_locked(cell)) { return :covers_lock }
+  none
 }
 
 // Returns true if the path has no gap, and touches all the ink around `centers` that's staying.

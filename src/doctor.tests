@@ -1,7 +1,7 @@
 import ./bends
 import ./point { Point }
 import ./ruler { is_straight }
-import ./sketches { doodle, drawing, sketch, stair, steps_of, true_line }
+import ./sketches { doodle, drawing, lock_at, sketch, stair, steps_of, true_line }
 
 fn examined(rows: Str) -> Chart { examine(sketch(rows), Settings {}) }
 
@@ -58,6 +58,23 @@ test "if the best edit is refused, the next best is made" {
   expect verdicts(chart) == "wobble made"
   expect chart.canvas.ink.has(Point { x: 4, y: 1 })
   expect is_straight(strokes.follow_all(chart.canvas.ink)[0].pixels)
+}
+
+test "a locked blank isn't covered, and the next best edit is made" {
+  chart = examine(sketch("##/..###/.....#/......##/........##", [lock_at(4, 2)]), Settings {})
+  expect verdicts(chart) == "wobble made"
+  expect not chart.canvas.ink.has(Point { x: 4, y: 2 })
+  expect is_straight(strokes.follow_all(chart.canvas.ink)[0].pixels)
+}
+
+test "a reason about the ink comes before a locked cell" {
+  for (rows, expected) in [
+    ("##/..###/.....#/......##/........##", "wobble covers_lock"),
+    ("##/..##@/.....#/......##/........##", "wobble locked"),
+    ("##/..###/.....#/...#..##/...#....##", "wobble joins"),
+  ] {
+    expect verdicts(examine(sketch(rows, [lock_at(4, 2)]), Settings { max_pixels: 1 })) == expected
+  }
 }
 
 test "a stroke that ends on a solid area still ends on the same pixel of it" {

@@ -5,6 +5,7 @@ import cli
 import io
 import system
 import ./doctor { EditSize, Settings }
+import ./locks { Lock }
 import ./picture
 import ./report
 
@@ -13,17 +14,23 @@ import ./report
 data Options {
   file: cli.FileOrDash?,     // the image, or else standard input
   out: cli.File?,            // save a cleaned copy of the image here
+  lock: List<Lock>,          // never change the cell X,Y, or the rectangle X1,Y1,X2,Y2
   max_pixels: EditSize = 3,  // the most pixels that one edit may change
   all_corners: Bool,         // treat the square corners of boxes as doubled too
 }
 
-Options is cli.Cli { file as "FILE", out as "-o --out" }
+Options is cli.Cli { file as "FILE", out as "-o --out", lock as "--lock CELLS" }
 
 // `save_copy` is the only way to change a file.
 claim never uses files except [files.read, save_copy]
 
 // The ways that a run can fail. A Text is the message for the user.
-type Failure = bad_picture(Text) | read_failed(Text) | write_failed(Text) | would_overwrite
+type Failure =
+  | bad_picture(Text)
+  | bad_lock(Text)
+  | read_failed(Text)
+  | write_failed(Text)
+  | would_overwrite
 
 // `stat` tells which file the text came from. Standard input has one only if it's a whole file.
 data Source { text: Text, stat: io.Stat? }
@@ -83,8 +90,8 @@ fn run(options: Options) {
   claim before save_copy(_, original, cleaned) {
     any doctor.examine(drawn, _) returned chart {
       (any read_source(_) returned given { identical(given, original) })
-        and (any picture.parse(text) returned parsed {
-          text == original.text and identical(parsed, drawn)
+        and (any picture.parse(text, locks) returned parsed {
+          text == original.text and locks == options.lock and identical(parsed, drawn)
         })
         and any picture.rewrite(text, ink) returned written {
           text == original.text and identical(ink, chart.canvas.ink) and written == cleaned
@@ -99,7 +106,14 @@ fn run(options: Options) {
   }
 
   source = read_source(options.file) catch e { fail Failure.read_failed("{e}") }
-  drawn = picture.parse(source.text) catch e { fail Failure.bad_picture(e.text()) }
+  drawn = picture.parse(source.text, options.lock) catch e { fail Failure.bad_picture(e.text()) }
+  for lock in options.lock {
+    if drawn.has(lock.corner) and drawn.has(lock.opposite) { continue }
+    fail Failure.bad_lock(
+      "--lock {lock} reaches outside the picture, which is {drawn.width} by {drawn.rows.size}"
+    )
+  }
+
   settings = Settings { max_pixels: options.max_pixels, cuts_square_corners: options.all_corners }
   chart = doctor.examine(drawn, settings)
 
@@ -123,7 +137,7 @@ fn main() -> u8 {
   run(options) catch failure {
     return match failure {
       :bad_picture(message) => report_error(1, message)
-      :read_failed(message) => report_error(2, message)
+      :bad_lock(message) | :read_failed(message) => report_error(2, message)
       :would_overwrite => report_error(2, "--out is the image itself, so choose another name")
       :write_failed(message) => report_error(3, message)
     }

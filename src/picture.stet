@@ -3,22 +3,32 @@ import ./format {
   is_image, is_pixel, is_row, joined_rows_split, lines_are_trimmed, raw_lines, row_shows, shows,
   shows_ink, unmarked,
 }
+import ./locks { Lock }
 import ./point { Point }
 
 // Some editors begin a file with this. It isn't a pixel, and `lines` leaves it out.
 const byte_order_mark = "\u{feff}"
 
 pub type Picture {
-  pub readonly ink: Set<Point>,  // in reading order
-  pub readonly locked: Set<Point>,
+  pub readonly ink: Set<Point>,     // in reading order
+  pub readonly locked: Set<Point>,  // the ink that was written as @
+  pub readonly locks: List<Lock>,
   pub readonly rows: List<Text>,  // as they were written, so they may differ in length
+  pub readonly width: Int,        // of the longest row
+}
+
+pub fn Picture.has(self, cell: Point) -> Bool { 0 <= cell.x < @width and 0 <= cell.y < @rows.size }
+
+pub fn Picture.is_locked(self, cell: Point) -> Bool {
+  @locked.has(cell) or @locks.any(lock => lock.has(cell))
 }
 
 // Lines and columns count from 1, as they do in a text editor.
 pub data BadPixel { line: Int, column: Int, found: Char }
 
-pub fn parse(source: Str) -> Picture {
+pub fn parse(source: Str, locks: [Lock] = []) -> Picture {
   claim succeeds == is_image(source)
+  claim if succeeds { result.locks == locks }
   claim if succeeds {
     every pixel: Point {
       result.ink.has(pixel) == shows_ink(source, pixel)
@@ -38,7 +48,7 @@ pub fn parse(source: Str) -> Picture {
     rows.push(row)
   }
 
-  Picture { ink, locked, rows }
+  Picture { ink, locked, locks, rows, width: rows.map(row => row.size).max() else 0 }
 }
 
 fn parse_row(row: Str, y: Int, edit ink: Set<Point>, edit locked: Set<Point>) {

@@ -46,7 +46,7 @@ fn paint(edit rows: List<List<u8>>, pixel: Point, symbol: u8) {
 }
 
 fn mark(drawn: Picture, pixel: Point) -> u8 {
-  if drawn.locked.has(pixel) { return '@' }
+  if drawn.is_locked(pixel) { return '@' }
 
   match role(drawn.ink, pixel) {
     :dot | :middle => '#'

@@ -4,7 +4,7 @@ import random
 import ./doctor { Settings }
 import ./ruler { is_straight }
 import ./shapes { corner_pixels, expect_same_shape, expect_same_strokes }
-import ./sketches { doodle, drawing, sketch, spelled, stair, walk }
+import ./sketches { doodle, drawing, lock_at, sketch, spelled, stair, walk }
 
 fn whole_numbers(line: Str) -> List<Int> {
   spaced = line.bytes.map(byte => if byte.is_digit() or byte == '-' { byte } else { u8(' ') })
@@ -126,6 +126,13 @@ test "the rules hold for doodles whose strokes end on solid areas" {
   }
 
   expect edit_count >= 40
+}
+
+test "ink under a lock is treated and marked like @" (seed: u32, settings: Settings) {
+  source = doodle(Int(seed), 20, 3)
+  drawn = sketch(source)
+  locked = sketch(source.replace("@", "#"), drawn.locked.map(pixel => lock_at(pixel.x, pixel.y)))
+  expect report(doctor.examine(locked, settings)) == report(doctor.examine(drawn, settings))
 }
 
 // Returns a stair of ten steps of any slope, with about a quarter of its pixels locked.

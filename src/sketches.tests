@@ -1,13 +1,16 @@
 // Short ways to draw in a test.
 import random
+import ./locks { Lock }
 import ./picture { Picture }
 import ./point { Point }
 import ./stairs
 
 // Reads a picture whose rows are separated by slashes or by line breaks.
-pub fn sketch(rows: Str) -> Picture {
-  picture.parse(rows.replace("/", "\n")) catch e { panic("{e}") }
+pub fn sketch(rows: Str, locks: [Lock] = []) -> Picture {
+  picture.parse(rows.replace("/", "\n"), locks) catch e { panic("{e}") }
 }
+
+pub fn lock_at(x: Int, y: Int) -> Lock { Lock { corner: Point { x, y }, opposite: Point { x, y } } }
 
 // Six rows of six pixels, which are few enough for generated ink to run into itself.
 pub fn scribble(rows: [u8; 6]) -> Picture {
