@@ -1,5 +1,6 @@
 // What a text image means, byte by byte. The reader and the writer are both proved against this,
 // and only proofs use it.
+import ./colors { Inks }
 import ./point { Point }
 
 // Returns the text's lines, with any carriage returns, and without a byte order mark.
@@ -9,20 +10,22 @@ pub spec fn unmarked(text: [u8]) -> [u8] {
   if text.starts_with("\u{feff}") { text[3..] } else { text }
 }
 
-pub spec fn is_pixel(symbol: u8) -> Bool {
+pub spec fn is_pixel(symbol: u8, has_colors: Bool) -> Bool {
+  if has_colors { return ' ' <= symbol <= '~' }
+
   symbol == '#' or symbol == '@' or symbol == '.' or symbol == ' '
 }
 
 // A line has only pixels, and then perhaps a carriage return, if a newline is to follow.
-pub spec fn is_row(line: [u8], is_last: Bool) -> Bool {
+pub spec fn is_row(line: [u8], is_last: Bool, has_colors: Bool) -> Bool {
   every x in 0..line.size {
-    is_pixel(line[x]) or (line[x] == '\r' and x == line.size - 1 and not is_last)
+    is_pixel(line[x], has_colors) or (line[x] == '\r' and x == line.size - 1 and not is_last)
   }
 }
 
-pub spec fn is_image(text: [u8]) -> Bool {
+pub spec fn is_image(text: [u8], has_colors: Bool) -> Bool {
   lines = raw_lines(text)
-  every y in 0..lines.size { is_row(lines[y], y == lines.size - 1) }
+  every y in 0..lines.size { is_row(lines[y], y == lines.size - 1, has_colors) }
 }
 
 pub spec fn row_shows(line: [u8], x: Int, symbol: u8) -> Bool {
@@ -34,8 +37,22 @@ pub spec fn shows(text: [u8], pixel: Point, symbol: u8) -> Bool {
   0 <= pixel.y < lines.size and row_shows(lines[pixel.y], pixel.x, symbol)
 }
 
-pub spec fn shows_ink(text: [u8], pixel: Point) -> Bool {
-  shows(text, pixel, '#') or shows(text, pixel, '@')
+// A blank is a dot here, whether it's written as one, or as a space, or not at all.
+pub spec fn color_in_row(line: [u8], x: Int) -> u8 {
+  if 0 <= x < line.size and line[x] != ' ' and line[x] != '\r' { line[x] } else { '.' }
+}
+
+pub spec fn color_at(text: [u8], cell: Point) -> u8 {
+  lines = raw_lines(text)
+  if 0 <= cell.y < lines.size { color_in_row(lines[cell.y], cell.x) } else { '.' }
+}
+
+pub spec fn is_ink_color(color: u8, inks: Inks?) -> Bool {
+  color == '@' or if inks is some(named) { named.bytes.has(color) } else { color == '#' }
+}
+
+pub spec fn shows_ink(text: [u8], pixel: Point, inks: Inks?) -> Bool {
+  is_ink_color(color_at(text, pixel), inks)
 }
 
 pub spec fn without_return(line: [u8]) -> [u8] {

@@ -90,7 +90,7 @@ fn run(options: Options) {
   claim before save_copy(_, original, cleaned) {
     any doctor.examine(drawn, _) returned chart {
       (any read_source(_) returned given { identical(given, original) })
-        and (any picture.parse(text, locks) returned parsed {
+        and (any picture.parse(text, _, locks) returned parsed {
           text == original.text and locks == options.lock and identical(parsed, drawn)
         })
         and any picture.rewrite(text, ink) returned written {
@@ -106,7 +106,10 @@ fn run(options: Options) {
   }
 
   source = read_source(options.file) catch e { fail Failure.read_failed("{e}") }
-  drawn = picture.parse(source.text, options.lock) catch e { fail Failure.bad_picture(e.text()) }
+  drawn = picture.parse(source.text, none, options.lock) catch e {
+    fail Failure.bad_picture(e.text())
+  }
+
   for lock in options.lock {
     if drawn.has(lock.corner) and drawn.has(lock.opposite) { continue }
     fail Failure.bad_lock(

@@ -1,7 +1,8 @@
 // The text image: one line for each row, and one character for each pixel.
+import ./colors { Inks }
 import ./format {
-  is_image, is_pixel, is_row, joined_rows_split, lines_are_trimmed, raw_lines, row_shows, shows,
-  shows_ink, unmarked,
+  color_at, color_in_row, is_image, is_ink_color, is_row, joined_rows_split, lines_are_trimmed,
+  raw_lines, row_shows, shows, shows_ink, unmarked,
 }
 import ./locks { Lock }
 import ./point { Point }
@@ -10,6 +11,7 @@ import ./point { Point }
 const byte_order_mark = "\u{feff}"
 
 pub type Picture {
+  pub readonly inks: Inks?,
   pub readonly ink: Set<Point>,     // in reading order
   pub readonly locked: Set<Point>,  // the ink that was written as @
   pub readonly locks: List<Lock>,
@@ -23,16 +25,30 @@ pub fn Picture.is_locked(self, cell: Point) -> Bool {
   @locked.has(cell) or @locks.any(lock => lock.has(cell))
 }
 
-// Lines and columns count from 1, as they do in a text editor.
-pub data BadPixel { line: Int, column: Int, found: Char }
+// Short rows end in blanks, and so does the picture.
+pub fn Picture.color(self, cell: Point) -> u8 {
+  if @rows.get(cell.y) is some(row) and row.get(cell.x) is some(symbol) and symbol != ' ' {
+    symbol
+  } else {
+    colors.blank
+  }
+}
 
-pub fn parse(source: Str, locks: [Lock] = []) -> Picture {
-  claim succeeds == is_image(source)
-  claim if succeeds { result.locks == locks }
+pub fn Picture.is_paint(self, cell: Point) -> Bool {
+  @color(cell) != colors.blank and not @ink.has(cell)
+}
+
+// Lines and columns count from 1, as they do in a text editor.
+pub data BadPixel { line: Int, column: Int, found: Char, has_colors: Bool = false }
+
+pub fn parse(source: Str, inks: Inks? = none, locks: [Lock] = []) -> Picture {
+  claim succeeds == is_image(source, inks is not none)
+  claim if succeeds { result.inks == inks and result.locks == locks }
   claim if succeeds {
     every pixel: Point {
-      result.ink.has(pixel) == shows_ink(source, pixel)
-        and result.locked.has(pixel) == shows(source, pixel, '@')
+      result.color(pixel) == color_at(source, pixel)
+        and result.ink.has(pixel) == shows_ink(source, pixel, inks)
+        and result.locked.has(pixel) == (color_at(source, pixel) == '@')
     }
   }
 
@@ -40,36 +56,35 @@ pub fn parse(source: Str, locks: [Lock] = []) -> Picture {
   var ink = Set<Point>(), locked = Set<Point>(), rows = List<Text>()
   for y, row in source.lines() {
     invariant every pixel: Point {
-      ink.has(pixel) == (pixel.y < y and shows_ink(source, pixel))
-        and locked.has(pixel) == (pixel.y < y and shows(source, pixel, '@'))
+      ink.has(pixel) == (pixel.y < y and shows_ink(source, pixel, inks))
+        and locked.has(pixel) == (pixel.y < y and color_at(source, pixel) == '@')
     }
 
-    parse_row(row, y, edit ink, edit locked)
+    parse_row(row, y, inks, edit ink, edit locked)
     rows.push(row)
   }
 
-  Picture { ink, locked, locks, rows, width: rows.map(row => row.size).max() else 0 }
+  Picture { inks, ink, locked, locks, rows, width: rows.map(row => row.size).max() else 0 }
 }
 
-fn parse_row(row: Str, y: Int, edit ink: Set<Point>, edit locked: Set<Point>) {
-  claim succeeds == is_row(row, true)
+fn parse_row(row: Str, y: Int, inks: Inks?, edit ink: Set<Point>, edit locked: Set<Point>) {
+  claim succeeds == is_row(row, true, inks is not none)
   claim if succeeds {
     every pixel: Point {
-      is_locked = pixel.y == y and row_shows(row, pixel.x, '@')
-      is_free = pixel.y == y and row_shows(row, pixel.x, '#')
-      ink.has(pixel) == ((old ink).has(pixel) or is_locked or is_free)
-        and locked.has(pixel) == ((old locked).has(pixel) or is_locked)
+      color = color_in_row(row, pixel.x)
+      ink.has(pixel) == ((old ink).has(pixel) or (pixel.y == y and is_ink_color(color, inks)))
+        and locked.has(pixel) == ((old locked).has(pixel) or (pixel.y == y and color == '@'))
     }
   }
 
   // Every pixel is one byte, so up to the first mistake, bytes count columns.
   for x, symbol in row.bytes {
-    match symbol {
-      '.' | ' ' => {}
-      '#' | '@' => ink.add(Point { x, y })
-      else => fail BadPixel { line: y + 1, column: x + 1, found: row[x..].char_list()[0] }
+    if not colors.is_allowed(symbol, inks) {
+      found = row[x..].char_list()[0]
+      fail BadPixel { line: y + 1, column: x + 1, found, has_colors: inks is not none }
     }
 
+    if colors.is_ink(symbol, inks) { ink.add(Point { x, y }) }
     if symbol == '@' { locked.add(Point { x, y }) }
   }
 }
@@ -78,8 +93,13 @@ pub BadPixel is Shown {
   fn text(self) -> Text {
     is_visible = @found is '!'..='~'
     shown = if is_visible { "'{@found}'" } else { "U+{Int(@found).hex(4).upper_ascii()}" }
-    "line {@line}, column {@column}: {shown} isn't a pixel (use # for ink, @ for locked ink, "
-      + "and . or a space for blank)"
+    hint = if @has_colors {
+      "use a visible ASCII character for a color, and . or a space for blank"
+    } else {
+      "use # for ink, @ for locked ink, and . or a space for blank"
+    }
+
+    "line {@line}, column {@column}: {shown} isn't a pixel ({hint})"
   }
 }
 
@@ -87,11 +107,11 @@ pub BadPixel is Shown {
 // was, so that a diff of the two files shows only the edits. `ink` has to have the locked pixels,
 // and to stay within the picture's rows.
 pub fn rewrite(source: Str, ink: Set<Point>) -> List<u8> {
-  claim if is_image(source) { is_image(result) and is_utf8(result) }
-  claim if is_image(source) {
+  claim if is_image(source, false) { is_image(result, false) and is_utf8(result) }
+  claim if is_image(source, false) {
     every pixel: Point {
       shows(result, pixel, '@') == shows(source, pixel, '@')
-        and shows_ink(result, pixel) == (ink.has(pixel) or shows(source, pixel, '@'))
+        and shows_ink(result, pixel, none) == (ink.has(pixel) or shows(source, pixel, '@'))
     }
   }
 
@@ -110,8 +130,8 @@ pub fn rewrite(source: Str, ink: Set<Point>) -> List<u8> {
 
   body = rows.join("\n")
   written = concat([mark, body])
-  prove if is_image(source) { raw_lines(written) == rows and is_utf8(written) } by {
-    prove every y in 0..rows.size { is_row(rows[y], y == rows.size - 1) }
+  prove if is_image(source, false) { raw_lines(written) == rows and is_utf8(written) } by {
+    prove every y in 0..rows.size { is_row(rows[y], y == rows.size - 1, false) }
     joined_rows_split(rows)
     utf8_ascii(body)
     utf8_join(mark, body)
@@ -135,12 +155,14 @@ fn columns_by_row(ink: Set<Point>, height: Size) -> List<List<Int>> {
 
 // `row` has the locked pixels of `line`, and its other ink is just at these columns.
 spec fn is_rewritten(line: [u8], columns: [Int], row: [u8]) -> Bool {
-  if not is_row(line, false) { return true }
+  if not is_row(line, false, false) { return true }
 
-  is_row(row, false) and (is_row(row, true) or not is_row(line, true)) and every x: Int {
-    row_shows(row, x, '@') == row_shows(line, x, '@')
-      and row_shows(row, x, '#') == (columns.has(x) and not row_shows(line, x, '@'))
-  }
+  is_row(row, false, false)
+    and (is_row(row, true, false) or not is_row(line, true, false))
+    and every x: Int {
+      row_shows(row, x, '@') == row_shows(line, x, '@')
+        and row_shows(row, x, '#') == (columns.has(x) and not row_shows(line, x, '@'))
+    }
 }
 
 fn rewrite_row(line: [u8], columns: [Int], blank: u8) -> List<u8> {
@@ -150,7 +172,7 @@ fn rewrite_row(line: [u8], columns: [Int], blank: u8) -> List<u8> {
   pixels = line.strip_suffix("\r") else line
   var row = pixels.map(symbol => if symbol == '#' { blank } else { symbol })
   for at, x in columns {
-    invariant if is_row(line, false) { is_row(row, true) }
+    invariant if is_row(line, false, false) { is_row(row, true, false) }
     invariant every column: Int {
       row_shows(row, column, '@') == row_shows(line, column, '@')
         and row_shows(row, column, '#')
@@ -172,7 +194,7 @@ pub proof fn copy_reads_back(source: Str, ink: Set<Point>, written: Str) {
       and ink.has_all(drawn.locked)
       and rewrite(source, ink) returns saved
       and saved == written.bytes {
-    is_image(written)
+    is_image(written, false)
       and if parse(written) returns back { back.ink == ink and back.locked == drawn.locked }
   }
 }

@@ -8,17 +8,33 @@ test "ink, locked ink and both kinds of blank" {
 test "an empty file is an empty picture" { expect parse("").ink.is_empty() }
 
 test "any other character is refused, with its place" {
-  expect parse("##\n.#x") fails BadPixel { line: 2, column: 3, found: 'x' }
-  expect parse("#\t#") fails BadPixel { line: 1, column: 2, found: '\t' }
-  expect parse(".é") fails BadPixel { line: 1, column: 2, found: 'é' }
+  expect parse("##\n.#x") fails BadPixel { line: 2, column: 3, found: 'x', has_colors: false }
+  expect parse("#\t#") fails BadPixel { line: 1, column: 2, found: '\t', has_colors: false }
+  expect parse(".é") fails BadPixel { line: 1, column: 2, found: 'é', has_colors: false }
 }
 
 test "a byte order mark is allowed only at the start, and a carriage return only before a newline" {
   expect parse("\u{feff}.#").ink.keys() == [Point { x: 1, y: 0 }]
   expect parse("\u{feff}\u{feff}#") fails BadPixel { line: 1, column: 1, .. }
   expect parse("#\n\u{feff}#") fails BadPixel { line: 2, column: 1, .. }
-  expect parse("#\r") fails BadPixel { line: 1, column: 2, found: '\r' }
-  expect parse("#\r\r\n") fails BadPixel { line: 1, column: 2, found: '\r' }
+  expect parse("#\r") fails BadPixel { line: 1, column: 2, found: '\r', has_colors: false }
+  expect parse("#\r\r\n") fails BadPixel { line: 1, column: 2, found: '\r', has_colors: false }
+}
+
+test "the named colors and @ are ink, and every other color is paint" {
+  picture = parse("k#. \r\n~@b", "kbz")
+  expect picture.ink.keys() == [Point { x: 0, y: 0 }, Point { x: 1, y: 1 }, Point { x: 2, y: 1 }]
+  expect picture.locked.keys() == [Point { x: 1, y: 1 }]
+
+  cells = List.filled_by(8, at => Point { x: at % 4, y: at / 4 })
+  expect cells.map(cell => picture.color(cell)) == "k#..~@b.".bytes
+  expect cells.filter(cell => picture.is_paint(cell))
+    == [Point { x: 1, y: 0 }, Point { x: 0, y: 1 }]
+}
+
+test "a color has to be visible ASCII" {
+  found: Char = each('\t', '\r', '\u{7f}', 'é')
+  expect parse("kg\ng{found}g", "k") fails BadPixel { line: 2, column: 2, has_colors: true, .. }
 }
 
 fn copy_with(source: Str, ink: Set<Point>) -> Text {

@@ -7,7 +7,12 @@ import ./stairs
 
 // Reads a picture whose rows are separated by slashes or by line breaks.
 pub fn sketch(rows: Str, locks: [Lock] = []) -> Picture {
-  picture.parse(rows.replace("/", "\n"), locks) catch e { panic("{e}") }
+  picture.parse(rows.replace("/", "\n"), none, locks) catch e { panic("{e}") }
+}
+
+// Reads a colored picture in the same way. Its inks are k and b.
+pub fn sprite(rows: Str, locks: [Lock] = []) -> Picture {
+  picture.parse(rows.replace("/", "\n"), "kb", locks) catch e { panic("{e}") }
 }
 
 pub fn lock_at(x: Int, y: Int) -> Lock { Lock { corner: Point { x, y }, opposite: Point { x, y } } }
