@@ -31,6 +31,12 @@ pub spec fn listed_changes(findings: [Finding]) -> [Change] {
 
 pub fn Chart.new(take drawn: Picture) -> Chart { Chart { canvas: Canvas(drawn) } }
 
+pub fn Chart.changes(self) -> List<Change> {
+  claim result == listed_changes(@findings)
+
+  @findings.filter(each => each.refusal is none).flat_map(each => each.proposal.changes)
+}
+
 // Treats one flaw with the smallest edit that the canvas accepts, and returns that edit. If it
 // refuses them all, the smallest is recorded as rejected. `of_size` lists the edits, best first.
 pub fn Chart.treat(edit self, max_pixels: Int, of_size: fn(Int) -> List<Suggestion>) -> Edit? {

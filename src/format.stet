@@ -28,15 +28,6 @@ pub spec fn is_image(text: [u8], has_colors: Bool) -> Bool {
   every y in 0..lines.size { is_row(lines[y], y == lines.size - 1, has_colors) }
 }
 
-pub spec fn row_shows(line: [u8], x: Int, symbol: u8) -> Bool {
-  0 <= x < line.size and line[x] == symbol
-}
-
-pub spec fn shows(text: [u8], pixel: Point, symbol: u8) -> Bool {
-  lines = raw_lines(text)
-  0 <= pixel.y < lines.size and row_shows(lines[pixel.y], pixel.x, symbol)
-}
-
 // A blank is a dot here, whether it's written as one, or as a space, or not at all.
 pub spec fn color_in_row(line: [u8], x: Int) -> u8 {
   if 0 <= x < line.size and line[x] != ' ' and line[x] != '\r' { line[x] } else { '.' }

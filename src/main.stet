@@ -4,6 +4,7 @@
 import cli
 import io
 import system
+import ./copies
 import ./doctor { EditSize, Settings }
 import ./locks { Lock }
 import ./picture
@@ -86,15 +87,15 @@ fn save_copy(path: Path, source: Source, cleaned: [u8]) {
 }
 
 fn run(options: Options) {
-  // The copy is the text that was read, with the ink of that text's own chart.
+  // The copy is the text that was read, with the changes of that text's own chart.
   claim before save_copy(_, original, cleaned) {
     any doctor.examine(drawn, _) returned chart {
       (any read_source(_) returned given { identical(given, original) })
         and (any picture.parse(text, _, locks) returned parsed {
           text == original.text and locks == options.lock and identical(parsed, drawn)
         })
-        and any picture.rewrite(text, ink) returned written {
-          text == original.text and identical(ink, chart.canvas.ink) and written == cleaned
+        and any copies.cleaned(text, copied) returned written {
+          text == original.text and identical(copied, chart) and written == cleaned
         }
     }
   }
@@ -122,7 +123,7 @@ fn run(options: Options) {
 
   // The copy comes first, so that it's still saved if the report is piped to `head`.
   if options.out is some(out) {
-    cleaned = picture.rewrite(source.text, chart.canvas.ink)
+    cleaned = copies.cleaned(source.text, chart)
     save_copy(out.path(), source, cleaned) catch io.Error(e) { fail Failure.write_failed("{e}") }
   }
 

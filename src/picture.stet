@@ -2,7 +2,7 @@
 import ./colors { Inks }
 import ./format {
   color_at, color_in_row, is_image, is_ink_color, is_row, joined_rows_split, lines_are_trimmed,
-  raw_lines, row_shows, shows, shows_ink, unmarked,
+  raw_lines, shows_ink, unmarked,
 }
 import ./locks { Lock }
 import ./point { Point }
@@ -103,15 +103,15 @@ pub BadPixel is Shown {
   }
 }
 
-// Returns the text that `source` was, with `ink` in place of its own. Every other byte stays as it
-// was, so that a diff of the two files shows only the edits. `ink` has to have the locked pixels,
-// and to stay within the picture's rows.
-pub fn rewrite(source: Str, ink: Set<Point>) -> List<u8> {
-  claim if is_image(source, false) { is_image(result, false) and is_utf8(result) }
-  claim if is_image(source, false) {
-    every pixel: Point {
-      shows(result, pixel, '@') == shows(source, pixel, '@')
-        and shows_ink(result, pixel, none) == (ink.has(pixel) or shows(source, pixel, '@'))
+// Returns the text that `source` was, with these colors in these cells. Every other byte stays as
+// it was, so that a diff of the two files shows only the edits. The cells have to be within the
+// picture's rows.
+pub fn rewrite(source: Str, cells: Map<Point, u8>) -> List<u8> {
+  spec is_sound = is_image(source, true) and every _, color in cells { '!' <= color <= '~' }
+  claim if is_sound { is_image(result, true) and is_utf8(result) }
+  claim if is_sound {
+    every cell: Point {
+      color_at(result, cell) == (cells.get(cell) else color_at(source, cell))
     }
   }
 
@@ -119,7 +119,7 @@ pub fn rewrite(source: Str, ink: Set<Point>) -> List<u8> {
   mark = if source.starts_with(byte_order_mark) { byte_order_mark } else { "" }
   lines = source[mark.size..].split('\n').list()
   prove lines == raw_lines(source)
-  columns = columns_by_row(ink, lines.size)
+  columns = columns_by_row(cells, lines.size)
   var rows = List<List<u8>>()
   for y, line in lines {
     invariant rows.size == y
@@ -130,8 +130,8 @@ pub fn rewrite(source: Str, ink: Set<Point>) -> List<u8> {
 
   body = rows.join("\n")
   written = concat([mark, body])
-  prove if is_image(source, false) { raw_lines(written) == rows and is_utf8(written) } by {
-    prove every y in 0..rows.size { is_row(rows[y], y == rows.size - 1, false) }
+  prove if is_sound { raw_lines(written) == rows and is_utf8(written) } by {
+    prove every y in 0..rows.size { is_row(rows[y], y == rows.size - 1, true) }
     joined_rows_split(rows)
     utf8_ascii(body)
     utf8_join(mark, body)
@@ -141,60 +141,41 @@ pub fn rewrite(source: Str, ink: Set<Point>) -> List<u8> {
   written
 }
 
-fn columns_by_row(ink: Set<Point>, height: Size) -> List<List<Int>> {
+fn columns_by_row(cells: Map<Point, u8>, height: Size) -> List<Map<Int, u8>> {
   claim result.size == height
-  claim every pixel: Point {
-    ink.has(pixel) == (0 <= pixel.y < height and result[pixel.y].has(pixel.x))
+  claim every cell: Point {
+    cells.get(cell) == if 0 <= cell.y < height { result[cell.y].get(cell.x) } else { none }
   }
 
-  var columns = List.filled(height, List<Int>())
-  for pixel in ink { columns[pixel.y].push(pixel.x) }
+  var columns = List.filled(height, Map<Int, u8>())
+  for cell, color in cells { columns[cell.y][cell.x] = color }
 
   columns
 }
 
-// `row` has the locked pixels of `line`, and its other ink is just at these columns.
-spec fn is_rewritten(line: [u8], columns: [Int], row: [u8]) -> Bool {
-  if not is_row(line, false, false) { return true }
+// `row` has these colors in these columns, and those of `line` in the others.
+spec fn is_rewritten(line: [u8], columns: Map<Int, u8>, row: [u8]) -> Bool {
+  if not is_row(line, false, true) { return true }
+  if not (every _, color in columns { '!' <= color <= '~' }) { return true }
 
-  is_row(row, false, false)
-    and (is_row(row, true, false) or not is_row(line, true, false))
+  is_row(row, false, true)
+    and (is_row(row, true, true) or not is_row(line, true, true))
     and every x: Int {
-      row_shows(row, x, '@') == row_shows(line, x, '@')
-        and row_shows(row, x, '#') == (columns.has(x) and not row_shows(line, x, '@'))
+      color_in_row(row, x) == (columns.get(x) else color_in_row(line, x))
     }
 }
 
-fn rewrite_row(line: [u8], columns: [Int], blank: u8) -> List<u8> {
+fn rewrite_row(line: [u8], columns: Map<Int, u8>, blank: u8) -> List<u8> {
   require blank is '.' | ' '
   claim is_rewritten(line, columns, result)
 
   pixels = line.strip_suffix("\r") else line
-  var row = pixels.map(symbol => if symbol == '#' { blank } else { symbol })
-  for at, x in columns {
-    invariant if is_row(line, false, false) { is_row(row, true, false) }
-    invariant every column: Int {
-      row_shows(row, column, '@') == row_shows(line, column, '@')
-        and row_shows(row, column, '#')
-          == (columns[..at].has(column) and not row_shows(line, column, '@'))
-    }
-
+  var row = copy pixels
+  for x, color in columns {
     row.grow_to(x + 1, blank)
-    if row[x] != '@' { row[x] = '#' }
+    row[x] = if color == colors.blank { blank } else { color }
   }
 
   if pixels.size < line.size { row.push('\r') }
   row
-}
-
-// The copy reads back as the ink that it was given. That it's valid text, and that the reader won't
-// refuse it, follow from the claims of `rewrite` and `parse`.
-pub proof fn copy_reads_back(source: Str, ink: Set<Point>, written: Str) {
-  claim if parse(source) returns drawn
-      and ink.has_all(drawn.locked)
-      and rewrite(source, ink) returns saved
-      and saved == written.bytes {
-    is_image(written, false)
-      and if parse(written) returns back { back.ink == ink and back.locked == drawn.locked }
-  }
 }

@@ -38,7 +38,11 @@ test "a color has to be visible ASCII" {
 }
 
 fn copy_with(source: Str, ink: Set<Point>) -> Text {
-  rewrite(source, ink).into_text() else panic("the copy isn't valid text")
+  drawn = parse(source)
+  var cells = Map<Point, u8>()
+  for pixel in drawn.ink.difference(ink) { cells[pixel] = '.' }
+  for pixel in ink.difference(drawn.ink) { cells[pixel] = '#' }
+  rewrite(source, cells).into_text() else panic("the copy isn't valid text")
 }
 
 fn rewritten(source: Str, wanted: Str) -> Text { copy_with(source, parse(wanted).ink) }

@@ -1,6 +1,7 @@
 // These tests hold the printed report and the cleaned copy to the rules in NOTES.md. They read both
 // as a user would.
 import random
+import ./copies
 import ./doctor { Settings }
 import ./ruler { is_straight }
 import ./shapes { corner_pixels, expect_same_shape, expect_same_strokes }
@@ -83,7 +84,7 @@ fn expect_rules_hold(source: Str, settings: Settings) -> Int {
   drawn = sketch(source)
   chart = doctor.examine(drawn, settings)
   printed = report(chart)
-  cleaned = sketch(picture.rewrite(source, chart.canvas.ink).utf8_lossy())
+  cleaned = sketch(copies.cleaned(source, chart).utf8_lossy())
 
   expect_true_runs(drawn.ink, printed)
   expect cleaned.ink == replayed(drawn.ink, printed)

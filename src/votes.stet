@@ -1,0 +1,31 @@
+// Chooses the color of a cell that ink has left.
+import ./colors
+import ./picture { Picture }
+import ./point { Point }
+
+// `ink` has to be that of the finished copy, since a later edit may cover a voter.
+pub fn color_left(drawn: Picture, ink: Set<Point>, cell: Point) -> u8 {
+  // The color comes from across a side, so never from beyond a line, and it's never ink.
+  claim result == colors.blank or any other: Point {
+    is_voter(drawn, ink, cell, other) and drawn.color(other) == result
+  }
+
+  sides = [
+    Point { x: cell.x, y: cell.y - 1 },
+    Point { x: cell.x - 1, y: cell.y },
+    Point { x: cell.x + 1, y: cell.y },
+    Point { x: cell.x, y: cell.y + 1 },
+  ]
+  voters = sides.filter(side => drawn.has(side) and not drawn.ink.has(side) and not ink.has(side))
+  votes = voters.map(voter => drawn.color(voter))
+
+  // A tie goes to the first.
+  votes.max_by(color => votes.count(vote => vote == color)) else colors.blank
+}
+
+pub spec fn is_voter(drawn: Picture, ink: Set<Point>, cell: Point, other: Point) -> Bool {
+  (cell.x - other.x).abs() + (cell.y - other.y).abs() == 1
+    and drawn.has(other)
+    and not drawn.ink.has(other)
+    and not ink.has(other)
+}
