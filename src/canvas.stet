@@ -4,6 +4,7 @@ import ./connection {
   adds_only_along, changes_no_connection, is_beside, is_unbroken, keeps_connections,
 }
 import ./edits { Change, Edit }
+import ./paint
 import ./picture { Picture }
 import ./point { Point, are_close }
 import ./roles {
@@ -60,6 +61,7 @@ pub table Refusal | reason: Str {
   reshapes        | "it would change a junction, or thicken a stroke"
   moves_end       | "it would move the end of a stroke"
   covers_lock     | "it would cover a locked cell"
+  spoils_paint    | "it would spoil the paint"
 }
 
 pub fn Canvas.new(take drawn: Picture) -> Canvas { Canvas { ink: drawn.ink, drawn } }
@@ -133,6 +135,7 @@ fn Canvas.refusal(self, proposal: Edit) -> Refusal? {
   if trial(@ink, proposal) is some(refusal) { return refusal }
 
   if added.any(cell => @drawn.is_locked(cell)) { return :covers_lock }
+  if not paint.may_cover_all(@drawn, @ink, added) { return :spoils_paint }
   none
 }
 

@@ -1,7 +1,7 @@
 import ./bends
 import ./point { Point }
 import ./ruler { is_straight }
-import ./sketches { doodle, drawing, lock_at, sketch, stair, steps_of, true_line }
+import ./sketches { doodle, drawing, lock_at, sketch, sprite, stair, steps_of, true_line }
 
 fn examined(rows: Str) -> Chart { examine(sketch(rows), Settings {}) }
 
@@ -75,6 +75,28 @@ test "a reason about the ink comes before a locked cell" {
   ] {
     expect verdicts(examine(sketch(rows, [lock_at(4, 2)]), Settings { max_pixels: 1 })) == expected
   }
+}
+
+test "a highlight isn't covered, and the next best edit is made" {
+  drawn = sprite("kk/..kkk/....wk/......kk/........kk")
+  expect verdicts(examine(drawn, Settings { max_pixels: 1 })) == "wobble spoils_paint"
+
+  chart = examine(drawn, Settings {})
+  expect verdicts(chart) == "wobble made" and not chart.canvas.ink.has(Point { x: 4, y: 2 })
+}
+
+test "the paint is the last reason to be given" {
+  for (rows, expected) in [
+    ("kk/..kkk/....wk/......kk/........kk", "wobble covers_lock"),
+    ("kk/..kk@/....wk/......kk/........kk", "wobble locked"),
+  ] {
+    expect verdicts(examine(sprite(rows, [lock_at(4, 2)]), Settings { max_pixels: 1 })) == expected
+  }
+}
+
+test "a bump can't be flattened onto the whole of a highlight" {
+  expect verdicts(examine(sprite("kkkkkwwkkkkk/.....kk"), Settings {})) == "wobble spoils_paint"
+  expect verdicts(examine(sprite("......w/kkkkkwwkkkkk/.....kk"), Settings {})) == "wobble made"
 }
 
 test "a stroke that ends on a solid area still ends on the same pixel of it" {

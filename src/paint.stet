@@ -1,0 +1,41 @@
+// Decides whether an edit would spoil the fills and shading beside its stroke.
+import ./picture { Picture }
+import ./point { Point }
+
+// Returns true if the cells can be covered, one after another, without wiping out a patch of paint
+// or cutting one in two. `ink` is what has been covered already.
+pub fn may_cover_all(drawn: Picture, ink: Set<Point>, cells: [Point]) -> Bool {
+  for at, cell in cells {
+    if not drawn.is_paint(cell) { continue }
+
+    linked = cell.neighbors().filter(other => {
+      are_linked(drawn, cell, other) and not ink.has(other) and not cells[..at].has(other)
+    })
+
+    if linked.is_empty() or not hang_together(drawn, linked) { return false }
+  }
+
+  true
+}
+
+// Paint of one color is linked across a side, and across a corner unless a line was drawn there.
+fn are_linked(drawn: Picture, a: Point, b: Point) -> Bool {
+  is_parted = drawn.ink.has(Point { x: a.x, y: b.y }) and drawn.ink.has(Point { x: b.x, y: a.y })
+  a.touches(b)
+    and drawn.is_paint(a)
+    and drawn.is_paint(b)
+    and drawn.color(a) == drawn.color(b)
+    and not is_parted
+}
+
+// Returns true if the links among these cells connect them all.
+fn hang_together(drawn: Picture, cells: [Point]) -> Bool {
+  var reached: List<Point> = [cells[0]]
+  while cells.first_where(cell => {
+    not reached.has(cell) and reached.any(other => are_linked(drawn, other, cell))
+  }) is some(next) {
+    reached.push(next)
+  }
+
+  cells.all(cell => reached.has(cell))
+}
