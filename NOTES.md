@@ -3,7 +3,7 @@
 ## Open questions
 The owner has settled the earlier ones, and the limits that they named are in README.md. These two were decided without the owner.
 
-- **May a line jump over a cell?** An edit of four pixels or more can, as when the steps 1 3 3v 1 become a diagonal. The cell isn't covered, so the rule on covering allows it, but its color ends up across the line, against rule 8. So such an edit is refused, "as it would spoil the paint", if any paint touches a cell that it changes. That goes even where both sides are one color. The alternative is to recolor the cell, and list that as a new kind of change.
+- **May a line jump over a cell?** An edit of four pixels or more can, as when the steps 1 3 3v 1 become a diagonal. The cell isn't covered, so the rule on covering allows it, but its color ends up across the line, against rule 8. So such an edit is refused, "as it would spoil the paint", unless the cells beside the pixels that it takes away are all one color, on both sides of the line. Blank counts as a color there, so a fill gets no hole. The alternative is to recolor the cell, and list that as a new kind of change.
 - **When one edit covers several cells, which is "covered yet"?** They're judged one at a time, in the order that the moves are listed. So an edit may shorten a thin band from its tip inward, but is refused if it lists the inner cell first. The alternative is to try every order.
 
 ## Rules that must always hold

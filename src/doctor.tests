@@ -99,6 +99,30 @@ test "a bump can't be flattened onto the whole of a highlight" {
   expect verdicts(examine(sprite("......w/kkkkkwwkkkkk/.....kk"), Settings {})) == "wobble made"
 }
 
+// The steps 1 1 1 3 3v 1 1 1 become a diagonal, which passes on the other side of the g at (5,4).
+const knee = """
+  kaaaaaaaaa
+  gkaaaaaaaa
+  ggkaaaaaaa
+  gggkkkaaaa
+  ggggggkaaa
+  ggggggkaaa
+  ggggggkaaa
+  gggggggkaa
+  ggggggggka
+  gggggggggk
+  """
+
+test "a line doesn't jump over a cell that would show on its other side" {
+  rows = each(knee, knee.replace("a", "."), knee.replace("g", "."))
+  expect verdicts(examine(sprite(rows), Settings { max_pixels: 4 })) == "wobble spoils_paint"
+}
+
+test "a line may jump over a cell that's the color of its other side" {
+  rows = each(knee.replace("a", "g"), knee.replace("a", ".").replace("g", "."))
+  expect verdicts(examine(sprite(rows), Settings { max_pixels: 4 })) == "wobble made"
+}
+
 test "a stroke that ends on a solid area still ends on the same pixel of it" {
   chart = examined("..##/..##/...#/.##./#.../#...")
   expect chart.canvas.ink == sketch("..##/..##/...#/..#/.#/#").ink

@@ -1,4 +1,5 @@
 // Decides whether an edit would spoil the fills and shading beside its stroke.
+import ./colors
 import ./picture { Picture }
 import ./point { Point }
 
@@ -38,4 +39,35 @@ fn hang_together(drawn: Picture, cells: [Point]) -> Bool {
   }
 
   cells.all(cell => reached.has(cell))
+}
+
+// A large edit can take a line past a cell without covering it. That cell keeps its color, so it's
+// a leak unless everything beside the erased pixels, on both sides of the line, is of one color:
+//
+//   k--aa        kaaaa
+//   g+g-a   ->   gkgaa
+//   gg+-a        ggkaa
+//   gggkk        gggkk
+pub fn would_leak(drawn: Picture, ink: Set<Point>, erased: [Point], added: [Point]) -> Bool {
+  if not jumps_a_cell(ink, erased, added) { return false }
+
+  beside = erased
+    .flat_map(pixel => pixel.sides().list())
+    .filter(cell => drawn.has(cell) and is_clear(ink, added, cell))
+  shades = beside.map(cell => if drawn.is_paint(cell) { drawn.color(cell) } else { colors.blank })
+  shades.any(shade => shade != shades[0])
+}
+
+// Returns true if the new line runs between two cells that had no line between them.
+fn jumps_a_cell(ink: Set<Point>, erased: [Point], added: [Point]) -> Bool {
+  added.any(pixel => pixel.neighbors().any(next => {
+    (added.has(next) or (ink.has(next) and not erased.has(next)))
+      and is_clear(ink, added, Point { x: pixel.x, y: next.y })
+      and is_clear(ink, added, Point { x: next.x, y: pixel.y })
+  }))
+}
+
+// The cell isn't ink, either before the edit or after it.
+fn is_clear(ink: Set<Point>, added: [Point], cell: Point) -> Bool {
+  not ink.has(cell) and not added.has(cell)
 }

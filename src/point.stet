@@ -32,6 +32,16 @@ pub fn Point.neighbors(self) -> [Point; 8] {
   ]
 }
 
+// Returns the four pixels that share a side with this one, in reading order.
+pub fn Point.sides(self) -> [Point; 4] {
+  [
+    Point { x: @x, y: @y - 1 },
+    Point { x: @x - 1, y: @y },
+    Point { x: @x + 1, y: @y },
+    Point { x: @x, y: @y + 1 },
+  ]
+}
+
 pub fn Point.dot(self, other: Point) -> Int { @x * other.x + @y * other.y }
 
 pub fn Point.is_diagonal(self) -> Bool { @x != 0 and @y != 0 }

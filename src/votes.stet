@@ -10,13 +10,8 @@ pub fn color_left(drawn: Picture, ink: Set<Point>, cell: Point) -> u8 {
     is_voter(drawn, ink, cell, other) and drawn.color(other) == result
   }
 
-  sides = [
-    Point { x: cell.x, y: cell.y - 1 },
-    Point { x: cell.x - 1, y: cell.y },
-    Point { x: cell.x + 1, y: cell.y },
-    Point { x: cell.x, y: cell.y + 1 },
-  ]
-  voters = sides.filter(side => drawn.has(side) and not drawn.ink.has(side) and not ink.has(side))
+  voters =
+    cell.sides().filter(side => drawn.has(side) and not drawn.ink.has(side) and not ink.has(side))
   votes = voters.map(voter => drawn.color(voter))
 
   // A tie goes to the first.
