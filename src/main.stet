@@ -4,6 +4,7 @@
 import cli
 import io
 import system
+import ./colors { Inks }
 import ./copies
 import ./doctor { EditSize, Settings }
 import ./locks { Lock }
@@ -12,15 +13,24 @@ import ./report
 
 // Finds the straight runs in a text image's one-pixel strokes, and suggests small edits for uneven
 // steps and doubled corners. In the image, # is ink, @ is locked ink, and . or a space is blank.
+// With --ink, every other visible ASCII character is a color, and those that it names are the ink.
 data Options {
   file: cli.FileOrDash?,     // the image, or else standard input
   out: cli.File?,            // save a cleaned copy of the image here
+  ink: cli.AnyText?,         // the colors that form the strokes, as in kb; the others are paint
   lock: List<Lock>,          // never change the cell X,Y, or the rectangle X1,Y1,X2,Y2
   max_pixels: EditSize = 3,  // the most pixels that one edit may change
   all_corners: Bool,         // treat the square corners of boxes as doubled too
 }
+  where if ink is some(names) { colors.are_colors(names.text()) },
+    "--ink has to be one or more visible ASCII characters, with no . or space"
 
-Options is cli.Cli { file as "FILE", out as "-o --out", lock as "--lock CELLS" }
+Options is cli.Cli {
+  file as "FILE", out as "-o --out", ink as "--ink COLORS", lock as "--lock CELLS"
+}
+
+// A dash is a color like any other, which is why `ink` is an AnyText.
+fn Options.inks(self) -> Inks? { @ink?.text() }
 
 // `save_copy` is the only way to change a file.
 claim never uses files except [files.read, save_copy]
@@ -91,8 +101,11 @@ fn run(options: Options) {
   claim before save_copy(_, original, cleaned) {
     any doctor.examine(drawn, _) returned chart {
       (any read_source(_) returned given { identical(given, original) })
-        and (any picture.parse(text, _, locks) returned parsed {
-          text == original.text and locks == options.lock and identical(parsed, drawn)
+        and (any picture.parse(text, inks, locks) returned parsed {
+          text == original.text
+            and inks == options.inks()
+            and locks == options.lock
+            and identical(parsed, drawn)
         })
         and any copies.cleaned(text, copied) returned written {
           text == original.text and identical(copied, chart) and written == cleaned
@@ -107,7 +120,7 @@ fn run(options: Options) {
   }
 
   source = read_source(options.file) catch e { fail Failure.read_failed("{e}") }
-  drawn = picture.parse(source.text, none, options.lock) catch e {
+  drawn = picture.parse(source.text, options.inks(), options.lock) catch e {
     fail Failure.bad_picture(e.text())
   }
 

@@ -96,7 +96,7 @@ pub BadPixel is Shown {
     hint = if @has_colors {
       "use a visible ASCII character for a color, and . or a space for blank"
     } else {
-      "use # for ink, @ for locked ink, and . or a space for blank"
+      "use # for ink, @ for locked ink, and . or a space for blank, or --ink for colors"
     }
 
     "line {@line}, column {@column}: {shown} isn't a pixel ({hint})"

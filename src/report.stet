@@ -1,5 +1,7 @@
 // The text that the command prints.
+import ./canvas { Canvas }
 import ./chart { Chart, Finding }
+import ./colors
 import ./edits { Change }
 import ./picture { Picture }
 import ./point { Point }
@@ -7,6 +9,7 @@ import ./roles { role }
 import ./ruler { Line }
 import ./runs { Run, step_sizes }
 import ./strokes { Stroke }
+import ./votes
 
 const legend = """
   # stroke   E endpoint   J junction   % solid   @ locked
@@ -16,19 +19,25 @@ const legend = """
 pub fn report(chart: Chart) -> Text {
   var text = with_rulers(marked_rows(chart))
   text.add("\n{legend}\n")
+  if chart.canvas.drawn.inks is not none { text.add(": paint\n") }
   for index, stroke in strokes.follow_all(chart.canvas.drawn.ink) {
     text.add(describe_stroke(index + 1, stroke))
   }
 
   if not chart.findings.is_empty() { text.add("\n") }
-  for finding in chart.findings { text.add(describe_finding(finding)) }
+  for finding in chart.findings { text.add(describe_finding(chart.canvas, finding)) }
   text.add("\n{summary(chart)}\n")
   text
 }
 
 fn marked_rows(chart: Chart) -> List<Text> {
   drawn = chart.canvas.drawn
-  var rows = drawn.rows.map(row => List.filled(row.size, u8('.')))
+  var rows = drawn.rows.map(row => row.bytes.map(symbol => if symbol is '.' | ' ' {
+    u8('.')
+  } else {
+    u8(':')
+  }))
+
   for pixel in drawn.ink { paint(edit rows, pixel, mark(drawn, pixel)) }
   for finding in chart.findings.filter(each => each.refusal is not none) {
     for pixel in finding.proposal.erased() { paint(edit rows, pixel, '!') }
@@ -56,7 +65,7 @@ fn mark(drawn: Picture, pixel: Point) -> u8 {
   }
 }
 
-fn describe_finding(finding: Finding) -> Text {
+fn describe_finding(canvas: Canvas, finding: Finding) -> Text {
   proposal = finding.proposal
   detail = match finding.flaw {
     :doubled_corner => ""
@@ -66,11 +75,12 @@ fn describe_finding(finding: Finding) -> Text {
   }
 
   heading = "{finding.flaw.title} at {proposal.changes[0].from}{detail}\n"
-  changes = proposal.changes.map(describe_change)
-  match finding.refusal {
-    none => heading + changes.map(change => "  {change}\n").join("")
-    some(refusal) => "{heading}  rejected, as {refusal.reason}: {changes.join(", ")}\n"
+  changes = proposal.changes
+  if finding.refusal is some(refusal) {
+    return "{heading}  rejected, as {refusal.reason}: {changes.map(describe_change).join(", ")}\n"
   }
+
+  heading + changes.map(each => "  {describe_change(each)}{leaving(canvas, each.from)}\n").join("")
 }
 
 // An edit may have been found from either end, but it's always shown in reading order.
@@ -81,6 +91,13 @@ fn downward(path: [Point]) -> List<Point> {
 
 fn describe_change(change: Change) -> Text {
   if change.to is some(to) { "move {change.from} to {to}" } else { "erase {change.from}" }
+}
+
+fn leaving(canvas: Canvas, cell: Point) -> Text {
+  if canvas.drawn.inks is none { return "" }
+
+  color = votes.color_left(canvas.drawn, canvas.ink, cell)
+  if color == colors.blank { ", leaving blank" } else { ", leaving {Char(color)}" }
 }
 
 fn summary(chart: Chart) -> Text {
