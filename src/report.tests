@@ -5,12 +5,7 @@ import ./copies
 import ./doctor { Settings }
 import ./ruler { is_straight }
 import ./shapes { corner_pixels, expect_same_shape, expect_same_strokes }
-import ./sketches { doodle, drawing, lock_at, sketch, spelled, stair, walk }
-
-fn whole_numbers(line: Str) -> List<Int> {
-  spaced = line.bytes.map(byte => if byte.is_digit() or byte == '-' { byte } else { u8(' ') })
-  spaced.words().filter_map(word => word.to_int())
-}
+import ./sketches { doodle, drawing, lock_at, sketch, spelled, stair, walk, whole_numbers }
 
 // Makes the listed edits by hand.
 fn replayed(drawn: Set<Point>, printed: Str) -> Set<Point> {

@@ -17,7 +17,7 @@ fn flood(cells: Set<Point>, start: Point, crosses_corners: Bool) -> Set<Point> {
   reached
 }
 
-fn pieces(cells: Set<Point>, crosses_corners: Bool) -> List<Set<Point>> {
+pub fn pieces(cells: Set<Point>, crosses_corners: Bool) -> List<Set<Point>> {
   var found = List<Set<Point>>()
   for cell in cells {
     if not found.any(piece => piece.has(cell)) { found.push(flood(cells, cell, crosses_corners)) }

@@ -28,6 +28,11 @@ pub fn scribble(rows: [u8; 6]) -> Picture {
 
 pub fn listed(pixels: [Point]) -> Text { pixels.map(pixel => "{pixel}").join("") }
 
+pub fn whole_numbers(line: Str) -> List<Int> {
+  spaced = line.bytes.map(byte => if byte.is_digit() or byte == '-' { byte } else { u8(' ') })
+  spaced.words().filter_map(word => word.to_int())
+}
+
 // Returns the path that starts at `start` and makes these moves, where 0 is east, 1 is southeast,
 // and so on around the compass.
 pub fn walk(start: Point, moves: [Int]) -> List<Point> {
