@@ -4,7 +4,8 @@ import ./connection {
   adds_only_along, changes_no_connection, is_beside, is_unbroken, keeps_connections,
 }
 import ./edits { Change, Edit }
-import ./paint
+import ./paint { covered }
+import ./patches { drawing_keeps_patches, keeps_patches, only_paint_counts }
 import ./picture { Picture }
 import ./point { Point, are_close }
 import ./roles {
@@ -37,6 +38,9 @@ pub type Canvas { pub readonly drawn: Picture, pub readonly ink: Set<Point> }
   // the junction or solid pixel that a stroke ends on, so every stroke ends where it did.
   claim keeps_strokes(@drawn.ink, @ink)
 
+  // No patch of paint is wiped out or cut in two.
+  claim keeps_patches(@drawn, covered(@ink, []))
+
 // This spells out what `has_same_roles` means for the pixels that an artist cares most about.
 pub proof fn landmarks_stay(canvas: Canvas, pixel: Point) {
   spec drawn = canvas.drawn.ink
@@ -64,7 +68,11 @@ pub table Refusal | reason: Str {
   spoils_paint    | "it would spoil the paint"
 }
 
-pub fn Canvas.new(take drawn: Picture) -> Canvas { Canvas { ink: drawn.ink, drawn } }
+pub fn Canvas.new(take drawn: Picture) -> Canvas {
+  proof drawing_keeps_patches(drawn)
+  proof only_paint_counts(drawn, SpecSet.of(drawn.ink.keys()), covered(drawn.ink, []))
+  Canvas { ink: drawn.ink, drawn }
+}
 
 // Makes the whole edit, or else changes nothing and returns the reason.
 pub fn Canvas.apply(edit self, proposal: Edit) -> Refusal? {
@@ -93,6 +101,7 @@ pub fn Canvas.apply(edit self, proposal: Edit) -> Refusal? {
   // Seen backward, the edit adds the erased pixels along the new path.
   prove adds_only_along(@ink, before, proposal.new_path())
   proof changes_no_connection(before, @ink, proposal.path, proposal.new_path())
+  proof only_paint_counts(@drawn, covered(before, proposal.added()), covered(@ink, []))
   none
 }
 

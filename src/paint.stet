@@ -1,26 +1,53 @@
 // Decides whether an edit would spoil the fills and shading beside its stroke.
 import ./colors
+import ./patches {
+  covers_safely, is_link, is_one_piece, keeps_patches, only_paint_counts, spares_links_among,
+}
 import ./picture { Picture }
 import ./point { Point }
 
 // Returns true if the cells can be covered, one after another, without wiping out a patch of paint
 // or cutting one in two. `ink` is what has been covered already.
 pub fn may_cover_all(drawn: Picture, ink: Set<Point>, cells: [Point]) -> Bool {
+  claim if result and keeps_patches(drawn, covered(ink, [])) {
+    keeps_patches(drawn, covered(ink, cells))
+  }
+
   for at, cell in cells {
-    if not drawn.is_paint(cell) { continue }
+    invariant if keeps_patches(drawn, covered(ink, [])) {
+      keeps_patches(drawn, covered(ink, cells[..at]))
+    }
+
+    spec before = covered(ink, cells[..at])
+    spec after = covered(ink, cells[..at + 1])
+    if not drawn.is_paint(cell) {
+      proof only_paint_counts(drawn, before, after)
+      continue
+    }
 
     linked = cell.neighbors().filter(other => {
       are_linked(drawn, cell, other) and not ink.has(other) and not cells[..at].has(other)
     })
 
     if linked.is_empty() or not hang_together(drawn, linked) { return false }
+    prove if keeps_patches(drawn, before) { keeps_patches(drawn, after) } by {
+      covers_safely(drawn, before, after, cell, linked)
+    }
   }
 
   true
 }
 
+pub spec fn covered(ink: Set<Point>, cells: [Point]) -> SpecSet<Point> {
+  claim every cell: Point { result.has(cell) == (ink.has(cell) or cells.has(cell)) }
+
+  SpecSet.of(ink.keys() + cells)
+}
+
 // Paint of one color is linked across a side, and across a corner unless a line was drawn there.
 fn are_linked(drawn: Picture, a: Point, b: Point) -> Bool {
+  claim result == is_link(drawn, a, b)
+
   is_parted = drawn.ink.has(Point { x: a.x, y: b.y }) and drawn.ink.has(Point { x: b.x, y: a.y })
   a.touches(b)
     and drawn.is_paint(a)
@@ -31,10 +58,19 @@ fn are_linked(drawn: Picture, a: Point, b: Point) -> Bool {
 
 // Returns true if the links among these cells connect them all.
 fn hang_together(drawn: Picture, cells: [Point]) -> Bool {
+  claim if result { is_one_piece(drawn, cells) }
+
   var reached: List<Point> = [cells[0]]
   while cells.first_where(cell => {
     not reached.has(cell) and reached.any(other => are_linked(drawn, other, cell))
   }) is some(next) {
+    invariant every cell in reached { cells.has(cell) }
+    invariant every side: SpecSet<Point> {
+      if spares_links_among(drawn, cells, side) {
+        every cell in reached { side.has(cell) == side.has(cells[0]) }
+      }
+    }
+
     reached.push(next)
   }
 
