@@ -46,6 +46,17 @@ pub spec fn shows_ink(text: [u8], pixel: Point, inks: Inks?) -> Bool {
   is_ink_color(color_at(text, pixel), inks)
 }
 
+// An image with one ink is a colored one that uses no other colors.
+pub proof fn one_ink_shows(text: [u8]) {
+  claim is_image(text, false)
+    == (is_image(text, true) and every cell: Point { is_pixel(color_at(text, cell), false) })
+
+  spec lines = raw_lines(text)
+  prove every y in 0..lines.size {
+    every x in 0..lines[y].size { color_at(text, Point { x, y }) == color_in_row(lines[y], x) }
+  }
+}
+
 pub spec fn without_return(line: [u8]) -> [u8] {
   if line.size > 0 and line[line.size - 1] == '\r' { line[..line.size - 1] } else { line }
 }

@@ -48,6 +48,7 @@ pub fn parse(source: Str, inks: Inks? = none, locks: [Lock] = []) -> Picture {
     every pixel: Point {
       result.color(pixel) == color_at(source, pixel)
         and result.ink.has(pixel) == shows_ink(source, pixel, inks)
+        and result.is_paint(pixel) == (color_at(source, pixel) != '.' and not result.ink.has(pixel))
         and result.locked.has(pixel) == (color_at(source, pixel) == '@')
     }
   }
@@ -128,6 +129,16 @@ pub fn rewrite(source: Str, cells: Map<Point, u8>) -> List<u8> {
     rows.push(rewrite_row(line, columns[y], blank))
   }
 
+  prove if is_sound {
+    every y in 0..rows.size {
+      every _, color in columns[y] { '!' <= color <= '~' }
+    }
+  } by {
+    prove every y in 0..rows.size {
+      every x: Int { columns[y].get(x) == cells.get(Point { x, y }) }
+    }
+  }
+
   body = rows.join("\n")
   written = concat([mark, body])
   prove if is_sound { raw_lines(written) == rows and is_utf8(written) } by {
@@ -148,7 +159,15 @@ fn columns_by_row(cells: Map<Point, u8>, height: Size) -> List<Map<Int, u8>> {
   }
 
   var columns = List.filled(height, Map<Int, u8>())
-  for cell, color in cells { columns[cell.y][cell.x] = color }
+  for cell, color in cells {
+    invariant columns.size == height
+    invariant every other: Point {
+      (if _rest.has(other) { none } else { cells.get(other) })
+        == if 0 <= other.y < height { columns[other.y].get(other.x) } else { none }
+    }
+
+    columns[cell.y][cell.x] = color
+  }
 
   columns
 }
