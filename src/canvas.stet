@@ -70,7 +70,6 @@ pub table Refusal | reason: Str {
 
 pub fn Canvas.new(take drawn: Picture) -> Canvas {
   proof drawing_keeps_patches(drawn)
-  proof only_paint_counts(drawn, SpecSet.of(drawn.ink.keys()), covered(drawn.ink, []))
   Canvas { ink: drawn.ink, drawn }
 }
 

@@ -54,8 +54,6 @@ fn new_colors(chart: Chart) -> Map<Point, u8> {
       cells.has(cell) == any done in changes[..at] { done.from == cell or done.to == cell }
     }
 
-    invariant every cell, color in cells { is_new_color(chart, cell, color) }
-
     cells[change.from] = votes.color_left(drawn, ink, change.from)
     if change.to is some(to) { cells[to] = drawn.color(change.from) }
   }

@@ -86,14 +86,6 @@ pub spec fn spares_links_among(drawn: Picture, cells: [Point], side: SpecSet<Poi
 pub proof fn drawing_keeps_patches(drawn: Picture) {
   claim keeps_patches(drawn, SpecSet.of(drawn.ink.keys()))
 
-  prove every cell: Point {
-    if drawn.is_paint(cell) { survives(drawn, SpecSet<Point>(), cell) }
-  } by {
-    prove share_a_patch(drawn, SpecSet<Point>(), cell, cell)
-  }
-
-  prove keeps_patches(drawn, SpecSet<Point>())
-
   only_paint_counts(drawn, SpecSet<Point>(), SpecSet.of(drawn.ink.keys()))
 }
 
@@ -156,9 +148,5 @@ pub proof fn covers_safely(
     if share_a_patch(drawn, SpecSet<Point>(), start, cell) {
       share_a_patch(drawn, SpecSet<Point>(), start, linked[0])
     }
-  }
-
-  prove every start: Point {
-    if survives(drawn, before, start) { survives(drawn, after, start) }
   }
 }

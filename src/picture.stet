@@ -144,9 +144,7 @@ pub fn rewrite(source: Str, cells: Map<Point, u8>) -> List<u8> {
   prove if is_sound { raw_lines(written) == rows and is_utf8(written) } by {
     prove every y in 0..rows.size { is_row(rows[y], y == rows.size - 1, true) }
     joined_rows_split(rows)
-    utf8_ascii(body)
     utf8_join(mark, body)
-    prove unmarked(written) == body
   }
 
   written
@@ -160,7 +158,6 @@ fn columns_by_row(cells: Map<Point, u8>, height: Size) -> List<Map<Int, u8>> {
 
   var columns = List.filled(height, Map<Int, u8>())
   for cell, color in cells {
-    invariant columns.size == height
     invariant every other: Point {
       (if _rest.has(other) { none } else { cells.get(other) })
         == if 0 <= other.y < height { columns[other.y].get(other.x) } else { none }
