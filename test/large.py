@@ -68,3 +68,39 @@ for drawn in (noise(), shaky_lines(), hatching()):
     with open("clean") as file:
         assert file.read() == as_text(cleaned), "the copy isn't what the report lists"
     assert piece_count(cleaned) == piece_count(drawn), "a stroke was broken or joined"
+
+
+def shaded(ink):
+    """Two shades of ink, on bands of paint with scattered highlights and blanks."""
+    def color(x, y):
+        if (x, y) in ink:
+            return "kb"[x // 5 % 2]
+        return random.choice("w.") if random.random() < 0.1 else "gh#"[y // 3 % 3]
+
+    return [[color(x, y) for x in range(SIZE)] for y in range(SIZE)]
+
+
+def rows_as_text(rows):
+    return "".join("".join(row) + "\n" for row in rows)
+
+
+rows = shaded(shaky_lines())
+with open("in", "w") as file:
+    file.write(rows_as_text(rows))
+command = [os.environ["PROGRAM"], "in", "-o", "clean", "--ink", "kb", "--lock", "1023,255,0,0"]
+report = subprocess.check_output(command, text=True, timeout=60)
+assert "spoil the paint" in report and "cover a locked cell" in report
+
+pattern = r"^  (?:move|erase) \((\d+),(\d+)\)(?: to \((\d+),(\d+)\))?, leaving (\S+)$"
+edits = re.findall(pattern, report, re.M)
+assert len(edits) > 1000, len(edits)
+locked = rows_as_text(rows[:256])
+for x, y, new_x, new_y, left in edits:
+    if new_x:
+        rows[int(new_y)][int(new_x)] = rows[int(y)][int(x)]
+    rows[int(y)][int(x)] = "." if left == "blank" else left
+
+with open("clean") as file:
+    copy = file.read()
+assert copy == rows_as_text(rows), "the colored copy isn't what the report lists"
+assert copy.startswith(locked), "a locked cell changed"

@@ -61,6 +61,10 @@ for saved in untitled titled; do
   done
 done
 
+# A byte that isn't text can't be a color.
+expect_exit 2 "$PROGRAM" in --ink "$(printf 'k\377')"
+expect_text err --ink
+
 expect_exit 2 "$PROGRAM" missing
 expect_text err 'no such file or folder'
 
