@@ -44,10 +44,25 @@ Positions are (x,y) from (0,0) at the top left, so a positive slope goes down to
 | Option | What it does |
 |-|-|
 | `-o`, `--out PATH` | Saves a cleaned copy, in which only the listed pixels differ. It can't be the image itself. |
+| `--ink COLORS` | Reads the image as a colored sprite, whose strokes are in these colors. |
+| `--lock X,Y`, `--lock X1,Y1,X2,Y2` | Keeps a cell from changing, or a rectangle between two opposite corners, both included. It may be repeated, and works with or without `--ink`. |
 | `--max-pixels N` | Sets the most pixels that one edit may change, from 1 to 6. The default is 3. |
 | `--all-corners` | Treats the square corners of boxes as doubled too. |
 
-It exits with 0 whether or not it finds flaws, with 1 if the image has an unknown character, with 2 for a wrong option or an unreadable file, and with 3 if it can't write. A picture of 1024 by 1024 usually takes two to five seconds. Long, rough strokes are the slow case: a picture packed with them takes under a second at 256 by 256, and about 40 seconds at 1024 by 1024.
+It exits with 0 whether or not it finds flaws, with 1 if the image has an unknown character, with 2 for a wrong option, a lock outside the picture or an unreadable file, and with 3 if it can't write. A picture of 1024 by 1024 usually takes two to five seconds. Long, rough strokes are the slow case: a picture packed with them takes under a second at 256 by 256, and about 40 seconds at 1024 by 1024.
+
+## Colored sprites
+With `--ink kb`, every visible ASCII character is a color, except that `.` and a space are still blank, and `@` is still locked ink. Here `k` and `b` together form the strokes, and every other color, even `#`, is paint:
+
+    The sprite     Marked         The copy
+    aaaaaaaaaaa    :::::::::::    aaaaaaaaaaa
+    kkkkkakkkkk    E####+####E    kkkkkbkkkkk
+    gggggbggggg    :::::-:::::    ggggggggggg
+
+    Wobble at (5,2): steps 4 1 4 -> 9
+      move (5,2) to (5,1), leaving g
+
+A moved pixel keeps its color, and the cell that it leaves takes the commonest color beside it. An edit is rejected if it would wipe out a highlight, cut a band of shading, leave a color on the wrong side of the line, or cover a locked cell. NOTES.md has the exact rules.
 
 ## What it looks for
 - A **doubled corner** is a pixel that a stroke doesn't need, since those on each side of it touch.
@@ -62,6 +77,7 @@ Each flaw gets the smallest edit that's safe. If none is, the smallest is listed
 - Where a true line meets other ink, its steps are left alone if they're straight apart from the junction or solid pixel that it ends on. A doubled corner at that end is erased, unless the line runs on through it into that ink.
 - Two true lines that overlap can make doubled corners between them. Those can't be told from any others, so they're treated, though that takes a pixel from one of the lines. Where the two merge into one stroke, its steps may be evened out too.
 - A straight side of a longer stroke counts as a line if it meets the next side at a sharp point, or at a bend where the two part by more than 8 pixels. Two lines of 40 pixels do that from a turn of about 20 degrees. Shorter sides and gentler bends can't be told from a curve, so they may be evened out as one: that happens to about 1 in 5 pairs of 10-pixel lines. Locking them prevents it.
+- A cell that ink leaves becomes blank if each cell beside it is outside the picture or is ink, before or after the edits. That can make a hole in a fill, at the picture's edge or in a very heavy stroke. The report then says `leaving blank`, and locking that pixel prevents it.
 - When the image comes through a pipe, `--out` won't change any file that ends with its text, even if it's only a duplicate. If the pipeline altered the text, its file isn't recognized.
 
 ## What's proved
@@ -70,11 +86,15 @@ The numbers are those of the rules in NOTES.md. Whatever edits are proposed, for
 - Nothing is broken or joined (3). Two pixels that stay where they were drawn are connected afterward exactly if they were before, and they're on one stroke exactly if they were before. That holds in a closed outline, and for strokes that meet somewhere else.
 - Every stroke ends on the pixels that it did, even on a solid area (2).
 - The edits that weren't rejected, all together, are the whole difference between the drawing and the cleaned picture, and every pixel that they list does differ (4).
-- Each move is from where a pixel was drawn to a cell that touches it and was drawn blank, so no pixel is moved again (6).
+- Each move is from where a pixel was drawn to a cell that touches it and wasn't drawn as ink, so no pixel is moved again (6).
+- No locked paint or blank is covered (9).
+- No patch of paint is wiped out or cut in two (8). Some of each patch still shows, and all that shows of it is still connected, by the links that NOTES.md defines.
 
 From the text that's read to the copy that's saved:
-- The reader accepts just the texts that NOTES.md describes, and finds just the ink and the locks that they show.
+- The reader accepts just the texts that are described above and in NOTES.md, and finds just the colors, the ink and the `@` locks that they show.
 - The copy is valid text that the reader accepts, and it reads back as the cleaned picture, with the same locks (4). The report is made from the same edits.
+- In the copy, only a cell that ink has come to or left changes its color, and a locked cell never does (4, 9).
+- A cell that ink has come to has the color of a pixel that's listed as moving there (4). A cell that ink has left has the color of one of its voters, which share a side with it and are ink neither before nor after, or is blank if it has none (8).
 - Saving the copy is the only way that the program changes a file, and it first asks whether that file is the image (7).
 
 And of the runs:
@@ -90,18 +110,23 @@ Every pixel of a run is checked against the run's line before it's called straig
 - That a true line is left alone (5): by itself, ending on a solid area, ending on or crossing a row or a column, and beside strokes that are edited. For a polygon's long sides, and where two slanted lines meet, only their steps are tested, since they can make a doubled corner. Short sides, and lines that overlap, can be edited (see Limits).
 - Finding the flaws, that no smaller edit was missed, that no edit makes a corner, and that no pixel is moved off the picture.
 - That a rejected edit is listed, and just once, and that no edit is larger than `--max-pixels`.
+- That no color leaks across a line (8). The proofs say where a new color comes from. That no line jumps over a cell of another color is only tested.
+- Which color wins a vote, and that paint is covered whenever the rule allows it.
+- Reading `--ink` and `--lock`, where the picture's edges are, and which reason is given for a rejection.
 - That a paint bucket would fill as many separate areas afterward.
-- That the report prints what was found, so that its edits, made by hand, give the cleaned copy (4).
+- That the report prints what was found, so that its edits, made by hand with their colors, give the cleaned copy (4).
 - That the copy keeps the image's byte order mark, line endings and blanks.
 - Telling that a file is the image, under another name, as standard input or through a pipe (7). A pipe's file is known only by its text, so `tr x '#' < a | line-doctor -o a` does replace a.
 
 ## The code
 | In src/ | What it does |
 |-|-|
-| main, picture, format, report | The command line, the text image and what it means, and what's printed |
+| main, locks, report | The command line, and what's printed |
+| picture, colors, format | The text image, and what it means |
 | roles, strokes | Find endpoints and junctions, and follow the strokes between them |
 | ruler, runs | Recognize digital straight segments, and break a stroke into the fewest |
 | straights, bends, stairs, parts, intent | Pass over straight strokes and sides, measure the others' steps, and find where they stop being even |
 | corners, bumps, steps, mends | Propose edits |
-| canvas, connection, routes | Accept or refuse each edit, with the proofs |
+| canvas, connection, routes, paint, patches | Accept or refuse each edit, with the proofs |
 | doctor, chart | Go over the picture, and record the findings |
+| copies, votes | Make the cleaned copy, and choose the colors that ink leaves |

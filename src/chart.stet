@@ -16,8 +16,9 @@ pub type Chart {
   // The listed changes, all together, turn the drawing into the cleaned picture.
   claim is_redrawn(@canvas.drawn.ink, listed_changes(@findings), @canvas.ink)
 
-  // Each of them shows: its pixel was drawn and is gone, and its new cell was drawn blank. So none
-  // undoes another or carries a pixel further, and a pixel's one move is to a cell that it touched.
+  // Each of them shows: its pixel was drawn and is gone, and its new cell wasn't drawn as ink. So
+  // none undoes another or carries a pixel further, and a pixel's one move is to a cell that it
+  // touched.
   claim every change in listed_changes(@findings) {
     @canvas.drawn.ink.has(change.from)
       and not @canvas.ink.has(change.from)
