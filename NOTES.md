@@ -1,10 +1,9 @@
 # Notes
 
 ## Open questions
-The owner has settled the earlier ones, and the limits that they named are in README.md. These two were decided without the owner.
+The owner has settled the earlier ones. This one was decided without the owner.
 
-- **May a line jump over a cell?** An edit of four pixels or more can, as when the steps 1 3 3v 1 become a diagonal. The cell isn't covered, so the rule on covering allows it, but its color ends up across the line, against rule 8. So such an edit is refused, "as it would spoil the paint", unless the cells beside the pixels that it takes away are all one color, on both sides of the line. Blank counts as a color there, so a fill gets no hole. The alternative is to recolor the cell, and list that as a new kind of change.
-- **When one edit covers several cells, which is "covered yet"?** They're judged one at a time, in the order that the moves are listed. So an edit may shorten a thin band from its tip inward, but is refused if it lists the inner cell first. The alternative is to try every order.
+- **What becomes of an edit that counted on a skipped one?** "Treated as usual" is taken to mean that each later edit is judged again, in order, on the picture as it then is. It's made if it's still safe, even if it no longer evens out the steps. Otherwise it's rejected where it stands in the list, with the usual reason, since rules 2, 3 and 8 come first. Either way it keeps its heading, so its steps are those that it would have had with nothing skipped. The alternative is to count the steps again, which makes the two reports harder to compare.
 
 ## Rules that must always hold
 1. A run is called straight only if one exact line, with whole-number slope terms, accounts for all its pixels.
@@ -16,6 +15,9 @@ The owner has settled the earlier ones, and the limits that they named are in RE
 7. My own file is never overwritten.
 8. No color leaks across a line, and no patch of paint is wiped out or cut in two.
 9. A locked cell never changes, whether it's ink, paint or blank.
+10. The pixels of a skipped edit stay as I drew them.
+11. With `--skip`, no pixel is moved or erased unless the report suggested just that without it.
+12. Without `--skip`, skipping plays no part in any answer.
 
 They all hold for a colored sprite as they do for one ink.
 
@@ -24,7 +26,8 @@ They all hold for a colored sprite as they do for one ink.
 - With `--ink COLORS`, every visible ASCII character is a color, except that `.` and a space are blank and `@` is locked ink. The named colors together form the strokes. The others are paint, which counts as blank in finding strokes, runs and flaws.
 - The picture is as wide as its longest row, and shorter rows end in blanks.
 - A moved pixel keeps its color. A cell that ink leaves is colored by a vote of the cells that share a side with it, lie inside the picture, and are ink in neither the drawing nor the cleaned copy. Blank votes like any color, whether it's a dot or a space. The commonest wins, and a tie goes to the first of above, left, right and below. With no voters, the cell becomes blank.
-- Two paint cells of one color are linked if they share a side, or share a corner whose other two cells weren't both drawn as ink. A patch is the cells that links connect. A move may cover a paint cell only if it has a link, and the cells that it's linked to stay connected without it, within the eight around it. Only paint that was drawn, and isn't covered yet, counts.
+- Two paint cells of one color are linked if they share a side, or share a corner whose other two cells weren't both drawn as ink. A patch is the cells that links connect. A move may cover a paint cell only if it has a link, and the cells that it's linked to stay connected without it, within the eight around it. Only paint that was drawn, and isn't covered yet, counts. The cells that one edit covers are judged one at a time, in the order that its moves are listed.
+- An edit that takes a line past a cell without covering it is refused, "as it would spoil the paint", unless the cells beside the pixels that it takes away are all one color, on both sides of the line. Blank counts as a color there.
 - Ink under a `--lock` is treated and marked like `@`, but keeps its own character in the copy. Locked paint or blank is never covered, and has no mark of its own.
 - Where several reasons refuse an edit, those about the ink come first, then a locked cell that it would cover, and then the paint.
 - Pixels that share a side or a corner are connected. A stroke goes around a corner and not across it where it could do either, so a doubled corner isn't a junction.
@@ -37,4 +40,6 @@ They all hold for a colored sprite as they do for one ink.
 - The first and last steps of a line or a curve may be cut short without being a flaw.
 - A bump is flattened only if the stroke is straight for three pixels more than its width on each side. Where the stroke ends or turns a square corner sooner, one more than its width will do.
 - No cell changes twice in one run of the command. An edit that would need that is refused, so a second run on a very rough stroke may find more.
+- `--skip` names an edit of the report that the same command gives without any `--skip`. That edit is listed as skipped even if another skip would have made it unsafe.
+- Only a pixel that was drawn is marked `!`. An edit that was rejected anyway may name a cell that a skipped edit would have filled, and that cell is shown as it was drawn.
 - The cleaned copy keeps the image's byte order mark, line endings and row lengths, except that a row grows if a pixel moves past its end. A new blank is a dot if the image has any, or else a space.
