@@ -14,6 +14,7 @@ import ./roles {
   roles_are_local,
 }
 import ./routes { changes_no_stroke, changes_only_along, is_route, keeps_strokes, routes_are_local }
+import ./strokes
 
 pub type Canvas { pub readonly drawn: Picture, pub readonly ink: Set<Point> }
   // Endpoints, junctions and locked pixels stay where they were drawn.
@@ -66,6 +67,7 @@ pub table Refusal | reason: Str {
   moves_end       | "it would move the end of a stroke"
   covers_lock     | "it would cover a locked cell"
   spoils_paint    | "it would spoil the paint"
+  skipped         | "you skipped it"
 }
 
 pub fn Canvas.new(take drawn: Picture) -> Canvas {
@@ -102,6 +104,18 @@ pub fn Canvas.apply(edit self, proposal: Edit) -> Refusal? {
   proof changes_no_connection(before, @ink, proposal.path, proposal.new_path())
   proof only_paint_counts(@drawn, covered(before, proposal.added()), covered(@ink, []))
   none
+}
+
+// Does the same for an edit that was made on another canvas of this drawing. The stroke may run
+// differently around it here, and a path that's out of date is no reason to refuse it.
+pub fn Canvas.reapply(edit self, proposal: Edit) -> Refusal? {
+  if proposal.path.all(pixel => @ink.has(pixel)) {
+    refusal = @apply(proposal)
+    depends_on_path = refusal is some(:joins | :breaks | :moves_end)
+    if not depends_on_path { return refusal }
+  }
+
+  @apply(Edit { path: strokes.piece_around(@ink, proposal.erased()), changes: proposal.changes })
 }
 
 fn is_short(change: Change) -> Bool { change.from.touches(change.to else change.from) }

@@ -71,3 +71,16 @@ pub fn Chart.forget_rejections(edit self) {
   @findings.retain(finding => finding.refusal is none)
   @rejections.clear()
 }
+
+// Makes an edit from another chart of the same drawing if it's safe here too, and lists it either
+// way.
+pub fn Chart.retry(edit self, finding: Finding) {
+  refusal = @canvas.reapply(finding.proposal)
+  @findings.push(Finding { ..finding, refusal })
+  if refusal is none { @edit_count += 1 }
+}
+
+// Lists an edit from another chart without making it.
+pub fn Chart.reject(edit self, finding: Finding, refusal: Refusal) {
+  @findings.push(Finding { ..finding, refusal })
+}

@@ -52,12 +52,38 @@ fn follow(
   var pixels: List<Point> = [start, next], previous = start, here = next
   while here != start and not ends.has(here) {
     followed.add(here)
-    choices = links(ink, here)
-    onward = if choices[0] == previous { choices[1] } else { choices[0] }
+    onward = next_after(ink, previous, here)
     pixels.push(onward)
     previous = here
     here = onward
   }
 
   pixels
+}
+
+// Returns a short piece of a stroke that has all these pixels, with at least one more at each end.
+// They have to be in the middle of one stroke.
+pub fn piece_around(ink: Set<Point>, pixels: [Point]) -> List<Point> {
+  [one, other] = links(ink, pixels[0]) else panic("a stroke's middle has two links")
+  var piece: List<Point> = [one, pixels[0], other]
+  while not pixels.all(pixel => piece[1..piece.size - 1].has(pixel)) {
+    size = piece.size
+    lengthen(ink, edit piece)
+    piece.reverse()
+    lengthen(ink, edit piece)
+    if piece.size == size { panic("the pixels are in the middle of one stroke") }
+  }
+
+  piece
+}
+
+// Adds the next pixel, unless the stroke ends there.
+fn lengthen(ink: Set<Point>, edit piece: List<Point>) {
+  (previous, last) = (piece[piece.size - 2], piece[piece.size - 1])
+  if role(ink, last) is :middle { piece.push(next_after(ink, previous, last)) }
+}
+
+fn next_after(ink: Set<Point>, previous: Point, middle: Point) -> Point {
+  choices = links(ink, middle)
+  if choices[0] == previous { choices[1] } else { choices[0] }
 }

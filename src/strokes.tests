@@ -42,3 +42,14 @@ test "every link of the thin ink is followed exactly once" (rows: [u8; 6]) {
 
   expect crossings == expected
 }
+
+fn piece_of(rows: Str, cells: [(Int, Int)]) -> Text {
+  listed(piece_around(sketch(rows).ink, cells.map(((x, y)) => Point { x, y })))
+}
+
+test piece_of {
+  "#######", [(3, 0)]             => "(4,0)(3,0)(2,0)"
+  "#######", [(1, 0), (4, 0)]     => "(0,0)(1,0)(2,0)(3,0)(4,0)(5,0)"
+  "#/######/#", [(1, 1), (3, 1)]  => "(4,1)(3,1)(2,1)(1,1)(0,1)"
+  ".#./#.#/.#.", [(1, 0), (2, 1)] => "(1,2)(0,1)(1,0)(2,1)(1,2)"
+}
