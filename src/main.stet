@@ -9,7 +9,9 @@ import ./copies
 import ./doctor { EditSize, Settings }
 import ./locks { Lock }
 import ./picture
+import ./point { Point }
 import ./report
+import ./skips { Skip }
 
 // Finds the straight runs in a text image's one-pixel strokes, and suggests small edits for uneven
 // steps and doubled corners. In the image, # is ink, @ is locked ink, and . or a space is blank.
@@ -19,6 +21,7 @@ data Options {
   out: cli.File?,            // save a cleaned copy of the image here
   ink: cli.AnyText?,         // the colors that form the strokes, as in kb; the others are paint
   lock: List<Lock>,          // never change the cell X,Y, or the rectangle X1,Y1,X2,Y2
+  skip: List<Skip>,          // turn down the suggested edit that would move or erase this pixel
   max_pixels: EditSize = 3,  // the most pixels that one edit may change
   all_corners: Bool,         // treat the square corners of boxes as doubled too
 }
@@ -26,11 +29,17 @@ data Options {
     "--ink has to be one or more visible ASCII characters, with no . or space"
 
 Options is cli.Cli {
-  file as "FILE", out as "-o --out", ink as "--ink COLORS", lock as "--lock CELLS"
+  file as "FILE",
+  out as "-o --out",
+  ink as "--ink COLORS",
+  lock as "--lock CELLS",
+  skip as "--skip X,Y"
 }
 
 // A dash is a color like any other, which is why `ink` is an AnyText.
 fn Options.inks(self) -> Inks? { @ink?.text() }
+
+fn Options.skipped_pixels(self) -> List<Point> { @skip.map(each => each.pixel) }
 
 // `save_copy` is the only way to change a file.
 claim never uses files except [files.read, save_copy]
@@ -39,6 +48,7 @@ claim never uses files except [files.read, save_copy]
 type Failure =
   | bad_picture(Text)
   | bad_lock(Text)
+  | bad_skip(Text)
   | read_failed(Text)
   | write_failed(Text)
   | would_overwrite
@@ -132,7 +142,10 @@ fn run(options: Options) {
   }
 
   settings = Settings { max_pixels: options.max_pixels, cuts_square_corners: options.all_corners }
-  chart = doctor.examine(drawn, settings)
+  chart = skips.leave_out(doctor.examine(drawn, settings), options.skipped_pixels()) catch e {
+    skip = Skip { pixel: e.pixel }
+    fail Failure.bad_skip("--skip {skip} isn't a pixel that a suggested edit would move or erase")
+  }
 
   // The copy comes first, so that it's still saved if the report is piped to `head`.
   if options.out is some(out) {
@@ -154,7 +167,7 @@ fn main() -> u8 {
   run(options) catch failure {
     return match failure {
       :bad_picture(message) => report_error(1, message)
-      :bad_lock(message) | :read_failed(message) => report_error(2, message)
+      :bad_lock(message) | :bad_skip(message) | :read_failed(message) => report_error(2, message)
       :would_overwrite => report_error(2, "--out is the image itself, so choose another name")
       :write_failed(message) => report_error(3, message)
     }

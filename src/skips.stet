@@ -3,6 +3,22 @@
 import ./chart { Chart }
 import ./point { Point }
 
+// A pixel that stands for the edit that would move or erase it.
+pub data Skip { pixel: Point }
+
+pub Skip is Shown {
+  fn text(self) -> Text { "{@pixel.x},{@pixel.y}" }
+}
+
+pub Skip is FromText {
+  misfit = "has to be X,Y"
+
+  fn read(text: Str) -> Skip? {
+    (x, some(y)) = text.cut(',') else return none
+    Skip { pixel: Point { x: try x.parse_digits(10), y: try y.parse_digits(10) } }
+  }
+}
+
 // No suggested edit would move or erase this pixel.
 pub data NotSuggested { pixel: Point }
 
