@@ -40,7 +40,10 @@ fn marked_rows(chart: Chart) -> List<Text> {
 
   for pixel in drawn.ink { paint(edit rows, pixel, mark(drawn, pixel)) }
   for finding in chart.findings.filter(each => each.refusal is not none) {
-    for pixel in finding.proposal.erased() { paint(edit rows, pixel, '!') }
+    // It may name a pixel that only a skipped edit would have put there.
+    for pixel in finding.proposal.erased() {
+      if drawn.ink.has(pixel) { paint(edit rows, pixel, '!') }
+    }
   }
 
   for pixel in drawn.ink.difference(chart.canvas.ink) { paint(edit rows, pixel, '-') }

@@ -6,6 +6,7 @@ import ./doctor { Settings }
 import ./ruler { is_straight }
 import ./shapes { corner_pixels, expect_same_shape, expect_same_strokes }
 import ./sketches { doodle, drawing, lock_at, sketch, spelled, stair, walk, whole_numbers }
+import ./skips
 
 // Makes the listed edits by hand.
 fn replayed(drawn: Set<Point>, printed: Str) -> Set<Point> {
@@ -176,4 +177,11 @@ test "a doubled corner that's left is listed as rejected, whichever pixel is loc
 
 test "an empty picture" {
   expect report(doctor.examine(sketch(""), Settings {})).ends_with("\nNo edits to suggest.\n")
+}
+
+test "a cell that a skipped edit would have filled isn't marked, though a rejected edit names it" {
+  rows = "##/..#/...#/....###/.......#/.......#/........#/.........##/...........#"
+  chart = skips.leave_out(doctor.examine(sketch(rows), Settings {}), [Point { x: 4, y: 3 }])
+  expect report(chart).contains("already changed one of its pixels: move (4,2) to (4,3)")
+  expect marked_rows(chart)[2..=3].join("/") == "...#/....!#!"
 }
