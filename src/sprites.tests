@@ -9,6 +9,7 @@ import ./point { Point }
 import ./report { report }
 import ./shapes { expect_same_shape, expect_same_strokes, pieces }
 import ./sketches { doodle, sketch, spelled, sprite, stair, whole_numbers }
+import ./skips
 
 // The character in each cell of a picture whose rows are all as long.
 type Grid = Map<Point, u8>
@@ -100,9 +101,14 @@ fn replayed(drawn: Grid, printed: Str) -> Grid {
 }
 
 // Returns the cleaned copy and the report.
-fn expect_rules_hold(drawn: Grid, locks: [Lock], settings: Settings) -> (Grid, Text) {
+fn expect_rules_hold(
+  drawn: Grid,
+  locks: [Lock],
+  settings: Settings,
+  skipped: [Point] = [],
+) -> (Grid, Text) {
   source = text_of(drawn)
-  chart = doctor.examine(sprite(source, locks), settings)
+  chart = skips.leave_out(doctor.examine(sprite(source, locks), settings), skipped)
   printed = report(chart)
   written = copies.cleaned(source, chart).utf8_lossy()
   cleaned = grid_of(written.replace(" ", "."))
@@ -174,8 +180,8 @@ fn scattered_locks(seed: Int) -> List<Lock> {
 }
 
 // Each area still has one color, apart from a cell that had no voters.
-fn expect_no_leak(drawn: Grid, settings: Settings) -> Text {
-  (cleaned, printed) = expect_rules_hold(drawn, [], settings)
+fn expect_no_leak(drawn: Grid, settings: Settings, skipped: [Point] = []) -> Text {
+  (cleaned, printed) = expect_rules_hold(drawn, [], settings, skipped)
   for area in areas(cleaned) {
     colored = area.filter(cell => {
       cleaned[cell] == drawn[cell] or not votes_at(cell, drawn, cleaned).is_empty()
@@ -217,6 +223,36 @@ test "no color leaks across a diagonal with a knee in it, however large the edit
   }
 
   expect printed.count("\n  move") >= 100 and printed.count("spoil the paint") >= 5
+}
+
+fn suggested_pixels(printed: Str) -> List<Point> {
+  lines =
+    printed.lines().filter(line => line.starts_with("  move ") or line.starts_with("  erase "))
+  lines.map(whole_numbers).map(numbers => at(numbers[0], numbers[1]))
+}
+
+fn filled_rough_stair(seed: Int) -> Grid {
+  var rng = random.new(seed)
+  filled_stair(List.filled_by(8, _ => rng.below(7) - 3))
+}
+
+test "no color leaks across a rough stair, whichever edit is skipped" {
+  settings = Settings { max_pixels: each(3, 6) }
+  for seed in 0..150 {
+    drawn = filled_rough_stair(seed)
+    for pixel in suggested_pixels(expect_no_leak(drawn, settings)) {
+      _ = expect_no_leak(drawn, settings, [pixel])
+    }
+  }
+}
+
+test "the rules hold for a shaded stair, whichever edit is skipped" {
+  for seed in 0..300 {
+    drawn = speckled(filled_rough_stair(seed), seed)
+    for pixel in suggested_pixels(expect_rules_hold(drawn, [], Settings {}).1) {
+      expect expect_rules_hold(drawn, [], Settings {}, [pixel]).0[pixel] == drawn[pixel]
+    }
+  }
 }
 
 // Any edit to a stair is safe for a fill that's on both sides of it, and has a margin.
