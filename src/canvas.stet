@@ -93,6 +93,9 @@ pub fn Canvas.apply(edit self, proposal: Edit) -> Refusal? {
     }
   }
 
+  // Only the user can skip an edit.
+  claim result != :skipped
+
   if @refusal(proposal) is some(refusal) { return refusal }
   spec before = @ink
   redraw(edit @ink, proposal)

@@ -25,6 +25,41 @@ pub type Chart {
       and if change.to is some(to) { are_close(change.from, to) and not @canvas.drawn.ink.has(to) }
   }
 
+  // No two edits that were made take the same pixel, so skipping one is enough to keep it.
+  claim are_separate(@findings)
+
+spec fn are_separate(findings: [Finding]) -> Bool {
+  every one in findings {
+    every other in findings {
+      if one.refusal is none and other.refusal is none and share_a_pixel(one, other) {
+        one == other
+      }
+    }
+  }
+}
+
+spec fn share_a_pixel(one: Finding, other: Finding) -> Bool {
+  any a in one.proposal.changes {
+    any b in other.proposal.changes { a.from == b.from }
+  }
+}
+
+// An edit takes only pixels that are still there, so none that an earlier one took.
+proof fn stay_separate(findings: [Finding], ink: Set<Point>, next: Finding) {
+  require are_separate(findings)
+  require every change in listed_changes(findings) { not ink.has(change.from) }
+  require every change in next.proposal.changes { ink.has(change.from) }
+  claim are_separate(findings + [next])
+
+  prove every made in findings {
+    if made.refusal is none {
+      not share_a_pixel(made, next) and not share_a_pixel(next, made)
+    }
+  } by {
+    prove every change in made.proposal.changes { listed_changes(findings).has(change) }
+  }
+}
+
 // The changes of the edits that weren't rejected.
 pub spec fn listed_changes(findings: [Finding]) -> [Change] {
   findings.filter(finding => finding.refusal is none).flat_map(finding => finding.proposal.changes)
@@ -46,10 +81,13 @@ pub fn Chart.treat(edit self, max_pixels: Int, of_size: fn(Int) -> List<Suggesti
   var rejected: Finding? = none
   for size in 1..=max_pixels {
     for each in of_size(size) {
+      spec before = @canvas.ink
+
       // allow(slow-guard): a proposal covers only a few steps of a stroke.
       refusal = @canvas.apply(each.proposal)
       finding = Finding { flaw: each.flaw, proposal: each.proposal, refusal }
       if refusal is none {
+        proof stay_separate(@findings, before, finding)
         @findings.push(finding)
         @edit_count += 1
         return each.proposal
@@ -75,6 +113,11 @@ pub fn Chart.forget_rejections(edit self) {
 // Makes an edit from another chart of the same drawing if it's safe here too, and lists it either
 // way.
 pub fn Chart.retry(edit self, finding: Finding) {
+  claim identical(@canvas.drawn, old @canvas.drawn)
+  claim any verdict: Refusal? {
+    verdict != :skipped and @findings == old @findings + [Finding { ..finding, refusal: verdict }]
+  }
+
   refusal = @canvas.reapply(finding.proposal)
   @findings.push(Finding { ..finding, refusal })
   if refusal is none { @edit_count += 1 }

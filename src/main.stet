@@ -107,9 +107,9 @@ fn save_copy(path: Path, source: Source, cleaned: [u8]) {
 }
 
 fn run(options: Options) {
-  // The copy is the text that was read, with the changes of that text's own chart.
+  // The copy is the text that was read, with the changes of that text's own chart, less the skips.
   claim before save_copy(_, original, cleaned) {
-    any doctor.examine(drawn, _) returned chart {
+    any doctor.examine(drawn, _) returned suggested {
       (any read_source(_) returned given { identical(given, original) })
         and (any picture.parse(text, inks, locks) returned parsed {
           text == original.text
@@ -117,16 +117,26 @@ fn run(options: Options) {
             and locks == options.lock
             and identical(parsed, drawn)
         })
-        and any copies.cleaned(text, copied) returned written {
-          text == original.text and identical(copied, chart) and written == cleaned
+        and any skips.leave_out(whole, pixels) returned chart {
+          identical(whole, suggested)
+            and pixels == options.skipped_pixels()
+            and any copies.cleaned(text, copied) returned written {
+              text == original.text and identical(copied, chart) and written == cleaned
+            }
         }
     }
   }
 
   // The report is of that same chart.
-  claim doctor.examine.calls.size <= 1
+  claim doctor.examine.calls.size <= 1 and skips.leave_out.calls.size <= 1
   claim before report.report(reported) {
-    any doctor.examine(_, _) returned chart { identical(chart, reported) }
+    any doctor.examine(_, _) returned suggested {
+      any skips.leave_out(whole, pixels) returned chart {
+        identical(whole, suggested)
+          and pixels == options.skipped_pixels()
+          and identical(chart, reported)
+      }
+    }
   }
 
   source = read_source(options.file) catch e { fail Failure.read_failed("{e}") }
