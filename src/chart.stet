@@ -50,14 +50,6 @@ proof fn stay_separate(findings: [Finding], ink: Set<Point>, next: Finding) {
   require every change in listed_changes(findings) { not ink.has(change.from) }
   require every change in next.proposal.changes { ink.has(change.from) }
   claim are_separate(findings + [next])
-
-  prove every made in findings {
-    if made.refusal is none {
-      not share_a_pixel(made, next) and not share_a_pixel(next, made)
-    }
-  } by {
-    prove every change in made.proposal.changes { listed_changes(findings).has(change) }
-  }
 }
 
 // The changes of the edits that weren't rejected.

@@ -113,7 +113,6 @@ proof fn skipped_pixels_stay(before: Chart, pixels: [Point], after: Chart) {
     lists_only_the_rest(before.findings, pixels, after.findings)
     prove every change in finding.proposal.changes { after.canvas.ink.has(change.from) } by {
       prove listed_changes(before.findings).has(change)
-      prove before.canvas.drawn.ink.has(change.from)
       prove every made in after.findings {
         if made.refusal is none {
           every other in made.proposal.changes { other.from != change.from }
