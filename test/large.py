@@ -104,3 +104,31 @@ with open("clean") as file:
     copy = file.read()
 assert copy == rows_as_text(rows), "the colored copy isn't what the report lists"
 assert copy.startswith(locked), "a locked cell changed"
+
+
+def edits_made(*options):
+    """Returns the changes of each edit that's suggested, as (from, to) or (from,)."""
+    command = [os.environ["PROGRAM"], "in", "-o", "clean", *options]
+    report = subprocess.check_output(command, text=True, timeout=60)
+
+    def cells(line):
+        return tuple((int(x), int(y)) for x, y in re.findall(r"\((\d+),(\d+)\)", line))
+
+    blocks = re.findall(r"(?:^  (?:move|erase) .*\n)+", report, re.M)
+    return [tuple(map(cells, block.splitlines())) for block in blocks]
+
+
+for drawn in (shaky_lines(), hatching()):
+    with open("in", "w") as file:
+        file.write(as_text(drawn))
+    suggested = edits_made()
+    skipped = suggested[100::101]
+    made = edits_made(*("--skip=%d,%d" % edit[-1][0] for edit in skipped))
+    assert len(made) > 1000, len(made)
+    assert set(made) <= set(suggested) - set(skipped), "an edit was skipped, or wasn't suggested"
+
+    changes = [change for edit in made for change in edit]
+    cleaned = drawn - {change[0] for change in changes} | {to for change in changes for to in change[1:]}
+    with open("clean") as file:
+        assert file.read() == as_text(cleaned), "with skips, the copy isn't what the report lists"
+    assert piece_count(cleaned) == piece_count(drawn), "a skip left a stroke broken or joined"
