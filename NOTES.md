@@ -1,9 +1,10 @@
 # Notes
 
 ## Open questions
-The owner has settled the earlier ones. This one was decided without the owner.
+The owner has settled the earlier ones. These two were decided without the owner.
 
-- **What becomes of an edit that counted on a skipped one?** "Treated as usual" is taken to mean that each later edit is judged again, in order, on the picture as it then is. It's made if it's still safe, even if it no longer evens out the steps. Otherwise it's rejected where it stands in the list, with the usual reason, since rules 2, 3 and 8 come first. Either way it keeps its heading, so its steps are those that it would have had with nothing skipped. The alternative is to count the steps again, which makes the two reports harder to compare.
+- **What becomes of an edit that counted on a skipped one?** "Treated as usual" is taken to mean that each later edit is judged again, in order, on the picture as it then is. If it's no longer safe, it's rejected where it stands in the list, with the usual reason, since rules 2, 3 and 8 come first. If it's safe, it's made, even where that leaves a new doubled corner, as skipping (2,0) does in the rows `###`, `..#` and `...###`. The alternative is to reject that one too, with a new reason.
+- **Which steps does the heading of such an edit show?** The ones that it showed with nothing skipped, though the stroke may now run differently there. The alternative is to count them again, which makes the two reports harder to compare.
 
 ## Rules that must always hold
 1. A run is called straight only if one exact line, with whole-number slope terms, accounts for all its pixels.

@@ -46,10 +46,11 @@ Positions are (x,y) from (0,0) at the top left, so a positive slope goes down to
 | `-o`, `--out PATH` | Saves a cleaned copy, in which only the listed pixels differ. It can't be the image itself. |
 | `--ink COLORS` | Reads the image as a colored sprite, whose strokes are in these colors. |
 | `--lock X,Y`, `--lock X1,Y1,X2,Y2` | Keeps a cell from changing, or a rectangle between two opposite corners, both included. It may be repeated, and works with or without `--ink`. |
+| `--skip X,Y` | Turns down the suggested edit that would move or erase this pixel. It may be repeated. |
 | `--max-pixels N` | Sets the most pixels that one edit may change, from 1 to 6. The default is 3. |
 | `--all-corners` | Treats the square corners of boxes as doubled too. |
 
-It exits with 0 whether or not it finds flaws, with 1 if the image has an unknown character, with 2 for a wrong option, a lock outside the picture or an unreadable file, and with 3 if it can't write. A picture of 1024 by 1024 usually takes two to five seconds. Long, rough strokes are the slow case: a picture packed with them takes under a second at 256 by 256, and about 40 seconds at 1024 by 1024.
+It exits with 0 whether or not it finds flaws, with 1 if the image has an unknown character, with 2 for a wrong option, a lock outside the picture, a skip that names no suggested edit or an unreadable file, and with 3 if it can't write. A picture of 1024 by 1024 usually takes two to five seconds. Long, rough strokes are the slow case: a picture packed with them takes under a second at 256 by 256, and about 40 seconds at 1024 by 1024.
 
 ## Colored sprites
 With `--ink kb`, every visible ASCII character is a color, except that `.` and a space are still blank, and `@` is still locked ink. Here `k` and `b` together form the strokes, and every other color, even `#`, is paint:
@@ -63,6 +64,14 @@ With `--ink kb`, every visible ASCII character is a color, except that `.` and a
       move (5,2) to (5,1), leaving g
 
 A moved pixel keeps its color, and the cell that it leaves takes the commonest color beside it. An edit is rejected if it would wipe out a highlight, cut a band of shading, leave a color on the wrong side of the line, or cover a locked cell. NOTES.md has the exact rules.
+
+## Turning down a suggestion
+Read the report, and run the same command again with `--skip X,Y` added. X,Y is any pixel that a suggested edit would move or erase, so the position in its heading will do. A cell that a pixel would only move to won't, and nor will a pixel that's only in a rejected edit.
+
+    Wobble at (6,1): steps 5 2 5 -> 12
+      rejected, as you skipped it: move (6,1) to (6,0), move (7,1) to (7,0)
+
+That whole edit is left out. Unlike with a lock, nothing is offered in its place, and the list keeps its order and its headings. A later edit that was only safe because of the skipped one is rejected too, with its own reason. In close hatching, where each stroke makes room for the next, that can be many.
 
 ## What it looks for
 - A **doubled corner** is a pixel that a stroke doesn't need, since those on each side of it touch.
@@ -78,6 +87,7 @@ Each flaw gets the smallest edit that's safe. If none is, the smallest is listed
 - Two true lines that overlap can make doubled corners between them. Those can't be told from any others, so they're treated, though that takes a pixel from one of the lines. Where the two merge into one stroke, its steps may be evened out too.
 - A straight side of a longer stroke counts as a line if it meets the next side at a sharp point, or at a bend where the two part by more than 8 pixels. Two lines of 40 pixels do that from a turn of about 20 degrees. Shorter sides and gentler bends can't be told from a curve, so they may be evened out as one: that happens to about 1 in 5 pairs of 10-pixel lines. Locking them prevents it.
 - A cell that ink leaves becomes blank if each cell beside it is outside the picture or is ink, before or after the edits. That can make a hole in a fill, at the picture's edge or in a very heavy stroke. The report then says `leaving blank`, and locking that pixel prevents it.
+- An edit right beside a skipped one is still made if it's safe, though without the other it may leave an uneven step or a new doubled corner. Skipping both prevents that.
 - When the image comes through a pipe, `--out` won't change any file that ends with its text, even if it's only a duplicate. If the pipeline altered the text, its file isn't recognized.
 
 ## What's proved
@@ -89,6 +99,12 @@ The numbers are those of the rules in NOTES.md. Whatever edits are proposed, for
 - Each move is from where a pixel was drawn to a cell that touches it and wasn't drawn as ink, so no pixel is moved again (6).
 - No locked paint or blank is covered (9).
 - No patch of paint is wiped out or cut in two (8). Some of each patch still shows, and all that shows of it is still connected, by the links that NOTES.md defines.
+
+With `--skip`, all of that still holds, and:
+- The pixels of a skipped edit stay where they were drawn (10).
+- Every move or erasure is one that was suggested without it (11). With no skips, the suggestions are passed on untouched (12).
+- The same edits are listed in the same order. One that was rejected anyway keeps its reason, and any other is rejected as skipped just if one of its pixels was named.
+- The skips are accepted just if each is a pixel that a suggested edit would move or erase. Otherwise no copy is saved, and no report is made.
 
 From the text that's read to the copy that's saved:
 - The reader accepts just the texts that are described above and in NOTES.md, and finds just the colors, the ink and the `@` locks that they show.
@@ -108,11 +124,12 @@ Every pixel of a run is checked against the run's line before it's called straig
 ## What's only tested
 - That the strokes in the report cover all the thin ink, and that every straight run is recognized, with its smallest slope terms. Runs are compared with trying all slopes on short paths.
 - That a true line is left alone (5): by itself, ending on a solid area, ending on or crossing a row or a column, and beside strokes that are edited. For a polygon's long sides, and where two slanted lines meet, only their steps are tested, since they can make a doubled corner. Short sides, and lines that overlap, can be edited (see Limits).
-- Finding the flaws, that no smaller edit was missed, that no edit makes a corner, and that no pixel is moved off the picture.
+- Finding the flaws, that no smaller edit was missed, that no edit makes a corner unless another is skipped, and that no pixel is moved off the picture.
 - That a rejected edit is listed, and just once, and that no edit is larger than `--max-pixels`.
+- That after a skip, every other suggested edit is made if it's still safe.
 - That no color leaks across a line (8). The proofs say where a new color comes from. That no line jumps over a cell of another color is only tested.
 - Which color wins a vote, and that paint is covered whenever the rule allows it.
-- Reading `--ink` and `--lock`, where the picture's edges are, and which reason is given for a rejection.
+- Reading `--ink`, `--lock` and `--skip`, where the picture's edges are, and which reason is given for a rejection.
 - That a paint bucket would fill as many separate areas afterward.
 - That the report prints what was found, so that its edits, made by hand with their colors, give the cleaned copy (4).
 - That the copy keeps the image's byte order mark, line endings and blanks.
@@ -129,4 +146,5 @@ Every pixel of a run is checked against the run's line before it's called straig
 | corners, bumps, steps, mends | Propose edits |
 | canvas, connection, routes, paint, patches | Accept or refuse each edit, with the proofs |
 | doctor, chart | Go over the picture, and record the findings |
+| skips | Leave out the edits that were turned down, and judge the rest again |
 | copies, votes | Make the cleaned copy, and choose the colors that ink leaves |
