@@ -53,3 +53,61 @@
 - 3,000 true lines were all left alone, and 3,000 with doubled corners all came out straight. Their printed runs fit their printed lines.
 - `--out` as a link, a folder, standard output and the image under other names. Empty input, a byte order mark, CR LF, bytes that aren't text, malformed options, a full disk for the report, and the program piped into itself.
 - Spirals, checkerboards and packed rough strokes of 512 by 512, which took 4 s at most.
+
+## 2027-01-07, at 6a26a04 (a second look)
+The review above looked at safety, skips and files. This one looked at whether the suggestions are right, on shapes whose answer is known. Each example uses no options.
+
+### Bugs
+**1. Where two doubled corners lie close together, the line's own pixel is erased and the extra one is kept.** That makes a wobble, which the program then mends by moving good pixels, or can't mend at all. This is a true line of slope 1/2, with (4,1) and (5,3) added:
+
+    The image       The copy        The right copy
+    ##..........    #...........    ##..........
+    ..###.......    .##.........    ..##........
+    ....##......    ...##.......    ....##......
+    .....###....    .....###....    ......##....
+    ........##..    ........##..    ........##..
+    ..........##    ..........##    ..........##
+
+- **Right:** erase (4,1) and (5,3), and move nothing. That leaves one straight run, and it's safe, since the program does just that with `--lock 5,2`. SPEC.md asks for the smallest local edits.
+- **Seen:** it erases (4,1) and (5,2), and then moves (3,1) and (1,0) as a `Wobble`. That's four pixels where two would do.
+- With the same two extra pixels on another line, the copy stays crooked. Take the steps 1 2 2 2 2 2 2 2 2 from (0,0), going down to the right, and add (3,1) and (4,3). The program erases (4,2), and then rejects its own `move (4,3) to (4,2)`. With `--lock 4,2` the copy is straight.
+- A bump fares the same. In the rows `....###....` and `#####.#####`, it erases (4,1) and (6,1) from the row, which leaves a bump three pixels wide, and then rejects flattening it. With those two locked, it makes a straight row.
+- Of true lines with extra corner pixels at random places, 43 of 4,003 with two, and 129 of 3,875 with three, had pixels moved or were left crooked, apart from those in the third question below. None of 3,912 with one did.
+
+**2. A straight side is edited next to a sharp point.** These are true lines from (0,0) to (3,10) and on to (8,8), which meet at 85 degrees:
+
+    The image    The copy     The right copy
+    #........    #........    #........
+    #........    #........    #........
+    .#.......    .#.......    .#.......
+    .#.......    .#.......    .#.......
+    .#.......    .#.......    .#.......
+    ..#......    ..#......    ..#......
+    ..#......    ..#......    ..#......
+    ..#......    ..#......    ..#......
+    ..#....##    ...#...##    ..#....##
+    ...#.##..    ...#.##..    ...#.##..
+    ...##....    ....#....    ....#....
+
+- **Right:** at most `erase (3,10)`. Rule 5 in NOTES.md leaves a straight line alone, and README.md says that a side "counts as a line if it meets the next side at a sharp point". The stroke turns a right angle at (3,10), and the report itself lists each side as one straight run. So this isn't the gentle bend that the review above asks about.
+- **Seen:** it erases (3,10), and then reports `Wobble at (2,8): steps 3 4 1 1 -> 3 3 2 1`, and moves (2,8) to (3,8).
+- The triangle with corners (4,11), (0,0) and (11,8) has its left side bent, by `move (3,7) to (2,7)`. Pixels were moved in 41 of 2,707 acute triangles that fit in 40 by 40, and in 121 of 76,972 pairs of lines that meet at 35 to 85 degrees. None were in 11,861 more pairs whose lines both had 40 pixels or more.
+
+### For the owner to decide
+- **Should a symmetric drawing stay symmetric?** Nothing promises it, though a test expects it of three ellipses. This arch comes out lopsided, as did 750 of 6,000 small mirrored arches with rough steps or doubled corners.
+
+      ...####...    ....###...
+      ..#....#..    ..##...##.
+      ##......##    ##.......#
+
+- **Should a short tick across a true line change its steps?** The line from (0,7) to (11,0) is left alone by itself. Cross it with the column (5,3) to (5,5), and (9,1) is moved to (9,2), four pixels from the tick. They share just one pixel, but README.md's limit on lines that merge may be meant to allow it.
+- **Should two doubled corners in a slanted line pass for a box's corners?** The rows `##`, `..###`, `....#`, `....###`, `.......##` and `.........##` are a true line with (4,1) and (4,3) added. They get `No edits to suggest`, by NOTES.md's rule for square corners. `--all-corners` finds both, but it rounds real boxes too.
+- **Should the report list a rejected edit that undoes a suggested one?** For the steps 2 3 1 1 3 2 4, it suggests `move (9,4) to (9,5)`, and then lists a rejected `Reversal at (9,5)` that begins `move (9,5) to (9,4)`. That heading names a cell that's blank in the drawing.
+
+### What was tried, and held
+- Circles of radius 1 to 129, and 1,953 ellipses up to 64 by 64, all stayed symmetric.
+- 336 bumps, inward and outward on every side of a box, were all flattened.
+- 30,000 rough drawings were cleaned again and again, and each settled without going in a circle.
+- 6,000 drawings got the same copy with other drawings beside them on a sheet. 3,000 got the same edits when written with spaces, short rows and CR LF, and no edit was larger than `--max-pixels`.
+- At about 1024 by 1024: noise, solid ink, heavy diagonals, a Hilbert curve with and without `--all-corners`, and nested circles with and without 2,000 locks took 4 s at most. The circles took 10 s with `--max-pixels 6`. One rough stroke of 4,096 pixels took 3 s at most.
+- No run panicked.
