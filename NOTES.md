@@ -19,6 +19,7 @@ The owner has settled the earlier ones. These two were decided without the owner
 10. The pixels of a skipped edit stay as I drew them.
 11. With `--skip`, no pixel is moved or erased unless the report suggested just that without it.
 12. Without `--skip`, skipping plays no part in any answer.
+13. A true line with only extra corner pixels comes out straight with nothing moved, unless a corner is square or can't safely go.
 
 They all hold for a colored sprite as they do for one ink.
 
@@ -35,6 +36,8 @@ They all hold for a colored sprite as they do for one ink.
 - Ink in a filled square of four pixels is solid. Strokes end there, and it's never edited.
 - The runs in the report are those of the picture as it was drawn. Neighboring runs share a pixel, and a closed loop's begin at the left of its top row.
 - A corner is square, and kept, if two more pixels are in line with it on each side, unless the second of them is a doubled corner itself.
+- If erasing some of a stroke's doubled corners would leave it one straight run, those are erased. Failing that, the same goes for leaving it straight apart from a junction or solid pixel that it ends on. Locked and square corners aren't among the choices.
+- A bump with doubled corners loses its own corner pixels, and not its row's, if that leaves one that's narrow enough to flatten.
 - These are taken as deliberate: an S curve whose steps change at least twice on each side (3 2 1 2 3), a diagonal between two parallel lines (4 1 1 4), a sharp point, and the step at the top of an arch.
 - Each side of a bend is evened out by itself, so a wobble in the last two or three steps before the bend may be left.
 - A true line's repeating steps (2 3 2 3 2 3) aren't reversals, even where it runs into a curve.

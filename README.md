@@ -125,6 +125,7 @@ Every pixel of a run is checked against the run's line before it's called straig
 ## What's only tested
 - That the strokes in the report cover all the thin ink, and that every straight run is recognized, with its smallest slope terms. Runs are compared with trying all slopes on short paths.
 - That a true line is left alone (5): by itself, ending on a solid area, ending on or crossing a row or a column, and beside strokes that are edited. For a polygon's long sides, and where two slanted lines meet, only their steps are tested, since they can make a doubled corner. Short sides, and lines that overlap, can be edited (see Limits).
+- That a true line with extra corner pixels comes out straight with nothing moved (13). On short paths, that's compared with trying every choice of corners.
 - Finding the flaws, that no edit makes a corner unless another is skipped, and that no pixel is moved off the picture.
 - That no smaller edit was missed, in uneven steps. Where two bumps lie side by side, the larger may be flattened though the smaller would do (see REVIEWS.md).
 - That a rejected edit is listed, and just once, and that no edit is larger than `--max-pixels`.
@@ -145,7 +146,7 @@ Every pixel of a run is checked against the run's line before it's called straig
 | roles, strokes | Find endpoints and junctions, and follow the strokes between them |
 | ruler, runs | Recognize digital straight segments, and break a stroke into the fewest |
 | straights, bends, stairs, parts, intent | Pass over straight strokes and sides, measure the others' steps, and find where they stop being even |
-| corners, bumps, steps, mends | Propose edits |
+| corners, fits, bumps, steps, mends | Propose edits |
 | canvas, connection, routes, paint, patches | Accept or refuse each edit, with the proofs |
 | doctor, chart | Go over the picture, and record the findings |
 | skips | Leave out the edits that were turned down, and judge the rest again |

@@ -20,7 +20,8 @@ pub fn treat(edit chart: Chart, stroke: Stroke, max_pixels: Int) {
   (path, own) = stroke.unrolled()
   var bumps = List<Bump>()
   for first in own.first..=own.last {
-    if bump_at(path, first, max_pixels) is some(bump) { bumps.push(bump) }
+    proposal = flattening_at(path, first, max_pixels) else continue
+    bumps.push(Bump { proposal, runs_saved: runs_saved(path, first, proposal.changes) })
   }
 
   for bump in bumps.sorted_by(each => -each.runs_saved) {
@@ -29,7 +30,12 @@ pub fn treat(edit chart: Chart, stroke: Stroke, max_pixels: Int) {
   }
 }
 
-fn bump_at(path: [Point], first: Int, max_pixels: Int) -> Bump? {
+// Returns an edit for each bump in the path.
+pub fn flattenings(path: [Point], max_pixels: Int) -> List<Edit> {
+  List.filled_by(path.size, at => at).filter_map(first => flattening_at(path, first, max_pixels))
+}
+
+fn flattening_at(path: [Point], first: Int, max_pixels: Int) -> Edit? {
   base = try path.get(first - 1)
   out = path[first].minus(base)
   if not out.is_diagonal() { return none }
@@ -50,13 +56,13 @@ fn bump_at(path: [Point], first: Int, max_pixels: Int) -> Bump? {
   start = first - try footing(path, first, -1, width)
   end = last + try footing(path, last, 1, width)
   proposal = Edit { path: path[start..=end], changes }
-  if not is_straight(proposal.new_path()) { return none }
+  if is_straight(proposal.new_path()) { proposal } else { none }
+}
 
-  context = path[max(first - context_pixels, 0)..min(last + context_pixels + 1, path.size)]
-  Bump {
-    proposal,
-    runs_saved: runs.split(context).size - runs.split(changed(context, changes)).size,
-  }
+fn runs_saved(path: [Point], first: Int, changes: [Change]) -> Int {
+  end = min(first + changes.size + context_pixels, path.size)
+  context = path[max(first - context_pixels, 0)..end]
+  runs.split(context).size - runs.split(changed(context, changes)).size
 }
 
 // Returns how many pixels on one side have to be in line with a bump, so that it isn't the peak of

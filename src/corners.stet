@@ -2,13 +2,17 @@
 //
 //   ###..        ##...      ###..
 //   ..###   ->   ..###  or  ...##
+import ./bumps
 import ./chart { Chart }
 import ./edits { Change, Edit, Suggestion }
+import ./fits
 import ./parts
+import ./picture { Picture }
 import ./point { Point }
 import ./roles { links, role }
 import ./ruler { is_straight }
 import ./stairs
+import ./straights { has_even_steps, is_shared }
 import ./strokes { Stroke }
 
 // A choice between two corners is judged on this many pixels of the stroke on each side.
@@ -19,7 +23,7 @@ data Corner { at: Int, pixel: Point, is_clockwise: Bool }
 // Corners that follow one another turn left and right by turns. Erasing either half cures them all.
 type Chain = List<Corner> where it.size > 0
 
-pub fn treat(edit chart: Chart, stroke: Stroke, cuts_square_corners: Bool) {
+pub fn treat(edit chart: Chart, stroke: Stroke, cuts_square_corners: Bool, max_pixels: Int) {
   (path, own) = stroke.unrolled()
   corners = find(path).filter(corner => {
     cuts_square_corners or not is_square(chart.canvas.drawn.ink, corner.pixel)
@@ -28,8 +32,11 @@ pub fn treat(edit chart: Chart, stroke: Stroke, cuts_square_corners: Bool) {
   chains = chained(corners).filter(chain => own.first <= chain[0].at <= own.last)
   if chains.is_empty() { return }
 
+  var halves = choose(path, chains)
+  narrow_bumps(edit halves, path, chains, max_pixels)
+  chosen = straightening(chart.canvas.drawn, path, corners, halves) else halves
+
   // If the canvas refuses a chosen corner, the one beside it gets its turn.
-  chosen = choose(path, chains)
   for corner in chains.flat_map(chain => chain).sorted_by(each => not chosen.has(each.pixel)) {
     bend = path[corner.at - 1..=corner.at + 1]
     if not bend.all(pixel => chart.canvas.ink.has(pixel)) { continue }
@@ -87,8 +94,64 @@ fn chained(corners: [Corner]) -> List<Chain> {
   chains
 }
 
-// Chooses the pixels to erase. Taking the same side everywhere suits a line or a circle that was
-// drawn too heavily, so this starts from each side in turn, and keeps the better result.
+fn without(path: [Point], erased: Set<Point>) -> List<Point> {
+  path.filter(pixel => not erased.has(pixel))
+}
+
+// Returns corners whose erasure leaves one straight run, or failing that, even steps between the
+// ink that the stroke ends on. They needn't be half of each chain, but `preferred` wins a tie.
+fn straightening(
+  drawn: Picture,
+  path: [Point],
+  corners: [Corner],
+  preferred: Set<Point>,
+) -> Set<Point>? {
+  // Only a lock can make it unsafe to erase a corner whose neighbors stay.
+  spare = Set.of(corners.map(corner => corner.pixel).filter(pixel => not drawn.is_locked(pixel)))
+  var choices = List<Set<Point>>()
+  if spare.has_all(preferred) { choices.push(preferred) }
+  for first in 0..=loose_pixels(drawn.ink, path[0], path[1], spare) {
+    for cut in 0..=loose_pixels(drawn.ink, path[path.size - 1], path[path.size - 2], spare) {
+      if first + cut >= path.size { continue }
+      line = fits.line_within(path[first..path.size - cut], spare) else continue
+      choices.push(spare.difference(line))
+    }
+  }
+
+  choices.first_where(choice => is_straight(without(path, choice)))
+    else choices.first_where(choice => has_even_steps(drawn.ink, without(path, choice)))
+}
+
+// Returns how many pixels at one end of a stroke may be off its line: a junction or a solid pixel,
+// and a doubled corner beside that.
+fn loose_pixels(drawn: Set<Point>, end: Point, next: Point, spare: Set<Point>) -> Int {
+  if not is_shared(drawn, end) { 0 } else if spare.has(next) { 2 } else { 1 }
+}
+
+// A bump has to lose its own corners and not those of its row, since it couldn't be flattened onto
+// a cell that has changed already. Its own both turn the same way.
+fn narrow_bumps(edit chosen: Set<Point>, path: [Point], chains: [Chain], max_pixels: Int) {
+  var widths = Map<Point, Int>()  // of the bump that erasing this corner would leave
+  for is_clockwise in [true, false] {
+    erased = Set.of(chains.flat_map(chain => half(chain, is_clockwise)))
+    for bump in bumps.flattenings(without(path, erased), max_pixels) {
+      if bump.added().any(cell => erased.has(cell)) { continue }
+      for beside in bump.erased().flat_map(pixel => pixel.sides().list()) {
+        if erased.has(beside) { widths[beside] = bump.changes.size }
+      }
+    }
+  }
+
+  for chain in chains {
+    tops = chain.map(corner => corner.pixel).filter(pixel => widths.has(pixel))
+    if tops.min_by(pixel => widths[pixel]) is some(top) and not chosen.has(top) {
+      switch_sides(edit chosen, chain)
+    }
+  }
+}
+
+// Chooses half of each chain to erase. Taking the same side everywhere suits a line or a circle
+// that was drawn too heavily, so this starts from each side in turn, and keeps the better result.
 fn choose(path: [Point], chains: [Chain]) -> Set<Point> {
   first_side = chains[0][0].is_clockwise
   ordered = from_the_center(path, chains)
@@ -133,7 +196,7 @@ fn switch_sides(edit chosen: Set<Point>, chain: Chain) {
 // Lower is better: first the seams and sharp points that are left, then the stairs that aren't
 // straight, then the pixels erased, and last the roughness.
 fn score(path: [Point], erased: Set<Point>) -> (Int, Int, Int, Int) {
-  kept = path.filter(pixel => not erased.has(pixel))
+  kept = without(path, erased)
   var kinks = 0, curves = 0, roughness = 0
   for at in 2..kept.size {
     if stairs.is_sharp(kept[at - 2], kept[at - 1], kept[at]) { kinks += 1 }

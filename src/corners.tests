@@ -3,7 +3,7 @@ import ./strokes
 
 fn treated(rows: Str) -> Chart {
   var chart = Chart(sketch(rows))
-  for stroke in strokes.follow_all(chart.canvas.ink) { treat(edit chart, stroke, false) }
+  for stroke in strokes.follow_all(chart.canvas.ink) { treat(edit chart, stroke, false, 3) }
   chart
 }
 

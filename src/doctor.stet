@@ -40,7 +40,7 @@ fn treat(edit chart: Chart, stroke: Stroke, settings: Settings) {
   if straights.is_true_line(chart.canvas.drawn.ink, stroke) { return }
 
   edit_count = chart.edit_count
-  corners.treat(edit chart, stroke, settings.cuts_square_corners)
+  corners.treat(edit chart, stroke, settings.cuts_square_corners, settings.max_pixels)
   if straights.has_even_steps(chart.canvas.drawn.ink, stroke.pixels) { return }
 
   if chart.edit_count == edit_count { bumps.treat(edit chart, stroke, settings.max_pixels) }

@@ -37,4 +37,4 @@ fn possible_ends(ink: Set<Point>, end: Point, before: Point) -> List<Point> {
   if is_shared(ink, end) { before.neighbors().filter(pixel => ink.has(pixel)) } else { [end] }
 }
 
-fn is_shared(ink: Set<Point>, end: Point) -> Bool { role(ink, end) is :junction(_) | :solid }
+pub fn is_shared(ink: Set<Point>, end: Point) -> Bool { role(ink, end) is :junction(_) | :solid }
