@@ -786,6 +786,115 @@ test "a bump with doubled corners becomes one straight row" with scenarios {
   })
 }
 
+test "a straight side keeps its steps when the tip of its point is erased" with scenarios {
+  input = """
+    #........
+    #........
+    .#.......
+    .#.......
+    .#.......
+    ..#......
+    ..#......
+    ..#......
+    ..#....##
+    ...#.##..
+    ...##....
+
+    """
+  expected = """
+       012345678
+     0 E........
+     1 #........
+     2 .#.......
+     3 .#.......
+     4 .#.......
+     5 ..#......
+     6 ..#......
+     7 ..#......
+     8 ..#....#E
+     9 ...#.##..
+    10 ...-#....
+
+    # stroke   E endpoint   J junction   % solid   @ locked
+    - take this pixel away   + put one here   ! its edit was rejected
+
+    Stroke 1: (0,0) to (8,8), 16 pixels in 2 straight runs
+      (0,0) to (3,10): slope 7/2, steps 2 3 4 2, line -2 <= 7x - 2y < 5
+      (3,10) to (8,8): slope -1/2, steps 2 2 2, line -24 <= -1x - 2y < -22
+
+    Doubled corner at (3,10)
+      erase (3,10)
+
+    1 edit suggested, 0 rejected. 0 pixels to move, 1 to erase.
+
+    """
+  with_tool(() => {
+    expect run_command("", input: input) == CommandResult { stdout: expected }
+  })
+}
+
+test "the sides of a small triangle keep their steps" with scenarios {
+  input = """
+    #...........
+    ###.........
+    .#.#........
+    .#..#.......
+    .#...##.....
+    ..#....#....
+    ..#.....#...
+    ...#.....##.
+    ...#......##
+    ...#....##..
+    ....#.##....
+    ....##......
+
+    """
+  expected = """
+       0         10
+       012345678901
+     0 E...........
+     1 #J#.........
+     2 .#.#........
+     3 .#..#.......
+     4 .#...##.....
+     5 ..#....#....
+     6 ..#.....#...
+     7 ...#.....##.
+     8 ...#......JE
+     9 ...#....##..
+    10 ....#.##....
+    11 ....-#......
+
+    # stroke   E endpoint   J junction   % solid   @ locked
+    - take this pixel away   + put one here   ! its edit was rejected
+
+    Stroke 1: (0,0) to (1,1), 3 pixels in 2 straight runs
+      (0,0) to (0,1): slope 1/0, steps 2, line 0 <= 1x - 0y < 1
+      (0,1) to (1,1): slope 0/1, steps 2, line -1 <= 0x - 1y < 0
+
+    Stroke 2: (1,1) to (10,8), 11 pixels in 2 straight runs
+      (1,1) to (10,7): slope 3/4, steps 2 1 1 2 1 1 2, line -1 <= 3x - 4y < 3
+      (10,7) to (10,8): slope 1/0, steps 2, line 10 <= 1x - 0y < 11
+
+    Stroke 3: (1,1) to (10,8), 17 pixels in 3 straight runs
+      (1,1) to (1,4): slope 1/0, steps 4, line 1 <= 1x - 0y < 2
+      (1,4) to (4,11): slope 5/2, steps 1 2 3 2, line -3 <= 5x - 2y < 2
+      (4,11) to (10,8): slope -1/2, steps 2 2 2 1, line -27 <= -1x - 2y < -25
+
+    Stroke 4: (10,8) to (11,8), 2 pixels in 1 straight run
+      (10,8) to (11,8): slope 0/1, steps 2, line -8 <= 0x - 1y < -7
+
+    Doubled corner at (4,11)
+      erase (4,11)
+
+    1 edit suggested, 0 rejected. 0 pixels to move, 1 to erase.
+
+    """
+  with_tool(() => {
+    expect run_command("", input: input) == CommandResult { stdout: expected }
+  })
+}
+
 test "a picture that can't be read" with scenarios {
   hint = "isn't a pixel (use # for ink, @ for locked ink, and . or a space for blank, "
     + "or --ink for colors)"
