@@ -464,3 +464,61 @@ test "bumps with doubled corners become one straight row, on either side of it" 
     }
   }
 }
+
+// Returns the pixels that a line of `least` to `most` moves can reach from the center.
+fn far_ends(least: Int, most: Int) -> List<Point> {
+  rectangle(center.x - most, center.y - most, 2 * most + 1, 2 * most + 1)
+    .filter(end => moves_between(center, end) >= least)
+}
+
+fn moves_between(a: Point, b: Point) -> Int { max((a.x - b.x).abs(), (a.y - b.y).abs()) }
+
+fn is_sharp(before: Point, tip: Point, after: Point) -> Bool {
+  before.minus(tip).dot(after.minus(tip)) >= 0
+}
+
+// Calls `check` on the far ends of each two sides that meet at the center in a point of 90 degrees
+// or less. The first is in one eighth of the compass, so `check` has to turn the drawing.
+fn each_point(least: Int, most: Int, check: fn(Point, Point)) {
+  ends = far_ends(least, most)
+  for first in ends.filter(end => 0 <= end.y - center.y <= end.x - center.x) {
+    for second in ends.filter(end => is_sharp(first, center, end)) { check(first, second) }
+  }
+}
+
+test "two true lines of six pixels or more that meet in a sharp point keep their steps" {
+  way = each(0..8)
+  each_point(5, 10, (first, second) => {
+    drawn = oriented(ruled([first, center, second]), way)
+    expect only_erases(examined(drawing(drawn)))
+  })
+}
+
+test "a true line keeps its steps at a sharp point, though the other side goes on crookedly" {
+  way = each(0..8)
+  each_point(5, 10, (first, second) => {
+    (line, other) = (ruled([first, center]), ruled([center, second]))
+    onward = second.minus(center)
+    kink = second.plus(Point { x: 3 * onward.x.sign(), y: 3 * onward.y.sign() })
+    tail = ruled([second, kink])
+
+    // Lines that lie along each other merge into one stroke, which has no point.
+    if (other[4..] + tail).any(pixel => line.any(own => own.touches(pixel))) { return }
+
+    drawn = oriented(line + other + tail, way)
+    expect examined(drawing(drawn)).findings.all(finding => {
+      finding.flaw is :doubled_corner
+        or not finding.proposal.erased().any(pixel => drawn[..line.size].has(pixel))
+    })
+  })
+}
+
+test "a triangle with three sharp points keeps its steps, if its sides have seven pixels" {
+  way = each(0..8)
+  each_point(6, 11, (first, second) => {
+    if moves_between(first, second) < 6 { return }
+    if not is_sharp(center, first, second) or not is_sharp(first, second, center) { return }
+    drawn = oriented(ruled([center, first, second, center]), way)
+    expect only_erases(examined(drawing(drawn)))
+  })
+}
