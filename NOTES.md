@@ -20,6 +20,7 @@ The owner has settled the earlier ones. These two were decided without the owner
 11. With `--skip`, no pixel is moved or erased unless the report suggested just that without it.
 12. Without `--skip`, skipping plays no part in any answer.
 13. A true line with only extra corner pixels comes out straight with nothing moved, unless a corner is square or can't safely go.
+14. A straight side that ends in a sharp point keeps its steps, within README.md's limits.
 
 They all hold for a colored sprite as they do for one ink.
 
@@ -39,7 +40,7 @@ They all hold for a colored sprite as they do for one ink.
 - If erasing some of a stroke's doubled corners would leave it one straight run, those are erased. Failing that, the same goes for leaving it straight apart from a junction or solid pixel that it ends on. Locked and square corners aren't among the choices.
 - A bump with doubled corners loses its own corner pixels, and not its row's, if that leaves one that's narrow enough to flatten.
 - These are taken as deliberate: an S curve whose steps change at least twice on each side (3 2 1 2 3), a diagonal between two parallel lines (4 1 1 4), a sharp point, and the step at the top of an arch.
-- Each side of a bend is evened out by itself, so a wobble in the last two or three steps before the bend may be left.
+- Each side of a bend or a sharp point is evened out by itself, so a wobble in the last two or three steps before the tip may be left.
 - A true line's repeating steps (2 3 2 3 2 3) aren't reversals, even where it runs into a curve.
 - The first and last steps of a line or a curve may be cut short without being a flaw.
 - A bump is flattened only if the stroke is straight for three pixels more than its width on each side. Where the stroke ends or turns a square corner sooner, one more than its width will do.

@@ -85,7 +85,9 @@ Each flaw gets the smallest edit that's safe. If none is, the smallest is listed
 - An edit changes at most three pixels, or `--max-pixels`. A bend that would take more is taken as meant, and isn't reported.
 - Where a true line meets other ink, its steps are left alone if they're straight apart from the junction or solid pixel that it ends on. A doubled corner at that end is erased, unless the line runs on through it into that ink.
 - Two true lines that overlap can make doubled corners between them. Those can't be told from any others, so they're treated, though that takes a pixel from one of the lines. Where the two merge into one stroke, its steps may be evened out too.
-- A straight side of a longer stroke counts as a line if it meets the next side at a sharp point, or at a bend where the two part by more than 8 pixels. Two lines of 40 pixels do that from a turn of about 20 degrees. Shorter sides and gentler bends can't be told from a curve, so they may be evened out as one: that happens to about 1 in 5 pairs of 10-pixel lines. Locking them prevents it.
+- A straight side of a longer stroke counts as a line if each of its ends is at a sharp point, a bend or the end of the stroke.
+- A sharp point is one of about 90 degrees or less, where two straight pieces of at least five pixels meet with no other pixel between them. An erased tip doesn't count toward the five, and nor does a pixel beyond a junction. With shorter sides or a blunter tip, it can't be told from a curve.
+- A bend is where two sides part by more than 8 pixels. Two lines of 40 pixels do that from a turn of about 20 degrees. Shorter sides and gentler bends can't be told from a curve, so they may be evened out as one: that happens to about 1 in 5 pairs of 10-pixel lines. Locking them prevents it.
 - A cell that ink leaves becomes blank if each cell beside it is outside the picture or is ink, before or after the edits. That can make a hole in a fill, at the picture's edge or in a very heavy stroke. The report then says `leaving blank`, and locking that pixel prevents it.
 - An edit right beside a skipped one is still made if it's safe, though without the other it may leave an uneven step or a new doubled corner. Skipping both prevents that.
 - When the image comes through a pipe, `--out` won't change any file that ends with its text, even if it's only a duplicate. If the pipeline altered the text, its file isn't recognized.
@@ -126,6 +128,7 @@ Every pixel of a run is checked against the run's line before it's called straig
 - That the strokes in the report cover all the thin ink, and that every straight run is recognized, with its smallest slope terms. Runs are compared with trying all slopes on short paths.
 - That a true line is left alone (5): by itself, ending on a solid area, ending on or crossing a row or a column, and beside strokes that are edited. For a polygon's long sides, and where two slanted lines meet, only their steps are tested, since they can make a doubled corner. Short sides, and lines that overlap, can be edited (see Limits).
 - That a true line with extra corner pixels comes out straight with nothing moved (13). On short paths, that's compared with trying every choice of corners.
+- That a straight side keeps its steps at a sharp point (14): with a line tool's sides of 6 to 11 pixels at every angle, in small triangles, and in large polygons.
 - Finding the flaws, that no edit makes a corner unless another is skipped, and that no pixel is moved off the picture.
 - That no smaller edit was missed, in uneven steps. Where two bumps lie side by side, the larger may be flattened though the smaller would do (see REVIEWS.md).
 - That a rejected edit is listed, and just once, and that no edit is larger than `--max-pixels`.

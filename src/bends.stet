@@ -1,8 +1,10 @@
-// Finds the bends, where two straight sides meet, as they do in a polygon. The steps on one side of
-// a bend have nothing to do with those on the other, so they mustn't be evened out as one curve.
+// Finds the bends and sharp points, where two straight sides meet, as they do in a polygon. The
+// steps on one side have nothing to do with those on the other, so they mustn't be evened out as
+// one curve.
 import ./point { Point }
 import ./ruler { lines_along }
 import ./stairs { Span }
+import ./straights { is_shared }
 import ./strokes { Stroke }
 
 // A curve is made of straight pieces too, but the longer they are, the less it turns between them.
@@ -12,28 +14,72 @@ const max_curve_spread = 8
 // A bend's tip may be on neither side, as when its doubled corner has been erased.
 const max_tip_moves = 2
 
-// Returns the pixels where a side ends at a bend.
-pub fn find(stroke: Stroke) -> Set<Point> {
+// With fewer moves than this on a side, a sharp point can't be told from a tight curve.
+const min_point_moves = 4
+
+// Where one straight piece of a path gives way to another. The tip has the pixels that they share,
+// or else the gap between them.
+data Meeting { before: Span, tip: Span, after: Span }
+
+// Returns the pixels where a side ends at a bend or a sharp point.
+pub fn find(ink: Set<Point>, stroke: Stroke) -> Set<Point> {
   (path, own) = stroke.unrolled()
-  sides = longest_straights(path)
+  turns = meetings(path).filter(each => each.is_bend(path) or each.is_point(path))
+
+  // A piece of a curve can seem to end in a point. So there a side counts only if its other end is
+  // at a turn too, or at the stroke's end.
+  (after_turns, before_turns) =
+    (Set.of(turns.map(each => each.after)), Set.of(turns.map(each => each.before)))
+  first = if is_shared(ink, path[0]) { 1 } else { 0 }
+  last = path.size - if is_shared(ink, path[path.size - 1]) { 2 } else { 1 }
+
   var ends = Set<Point>()
-  for at, before in sides {
-    for after in sides[at + 1..] {
-      if after.first > before.last + max_tip_moves { break }
+  for turn in turns {
+    if turn.tip.last < own.first or turn.tip.first > own.last { continue }
+    if turn.is_bend(path) or after_turns.has(turn.before) or turn.before.first <= first {
+      ends.add(path[turn.tip.first])
+    }
 
-      // This leaves out the pixels that the two share.
-      tip = Span { first: min(before.last, after.first), last: max(before.last, after.first) }
-      if tip.last < own.first or tip.first > own.last { continue }
-
-      way_in = path[tip.first].minus(path[before.first])
-      way_out = path[after.last].minus(path[tip.last])
-      if spread(way_in, way_out) > max_curve_spread {
-        ends.extend([path[tip.first], path[tip.last]])
-      }
+    if turn.is_bend(path) or before_turns.has(turn.after) or turn.after.last >= last {
+      ends.add(path[turn.tip.last])
     }
   }
 
   ends
+}
+
+fn meetings(path: [Point]) -> List<Meeting> {
+  sides = longest_straights(path)
+  var found = List<Meeting>()
+  for at, before in sides {
+    for after in sides[at + 1..] {
+      if after.first > before.last + max_tip_moves { break }
+      tip = Span { first: min(before.last, after.first), last: max(before.last, after.first) }
+      found.push(Meeting { before, tip, after })
+    }
+  }
+
+  found
+}
+
+// Returns the ways into the tip and out of it.
+fn Meeting.ways(self, path: [Point]) -> (Point, Point) {
+  (path[@tip.first].minus(path[@before.first]), path[@after.last].minus(path[@tip.last]))
+}
+
+fn Meeting.is_bend(self, path: [Point]) -> Bool {
+  (way_in, way_out) = @ways(path)
+  spread(way_in, way_out) > max_curve_spread
+}
+
+fn Meeting.is_point(self, path: [Point]) -> Bool {
+  is_blunt = @after.first > @before.last + 1
+  shortest = min(@before.last - @before.first, @after.last - @after.first)
+  if is_blunt or shortest < min_point_moves { return false }
+
+  // On short sides, a right angle can measure up to 108 degrees.
+  (way_in, way_out) = @ways(path)
+  3 * way_in.dot(way_out) < way_in.cross(way_out).abs()
 }
 
 // Returns, in order, each straight piece that isn't part of a longer one. They overlap.

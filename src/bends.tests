@@ -2,7 +2,8 @@ import ./ruler { is_straight }
 import ./sketches { Flatness, listed, spelled, stair }
 
 fn bends_in(steps: Str) -> Text {
-  listed(find(Stroke { pixels: stair(steps), is_ring: false }).keys())
+  pixels = stair(steps)
+  listed(find(Set.of(pixels), Stroke { pixels, is_ring: false }).keys())
 }
 
 test bends_in {

@@ -362,9 +362,12 @@ test "a symmetric outline stays symmetric" {
   expect ink.all(pixel => ink.has(Point { x: pixel.x, y: 2 * half_height - pixel.y }))
 }
 
+// With a radius of 4, it's pixel for pixel a tilted square whose tips have been erased.
 test "a circle has no bend, so all its steps are examined" {
-  for radius in List.filled_by(98, at => at + 2) + [150, 211, 300] {
-    expect bends.find(strokes.follow_all(Set.of(ellipse(radius, radius, false)))[0]).is_empty()
+  expect examined(drawing(ellipse(4, 4, false))).findings.is_empty()
+  for radius in [2, 3] + List.filled_by(95, at => at + 5) + [150, 211, 300] {
+    ink = Set.of(ellipse(radius, radius, false))
+    expect bends.find(ink, strokes.follow_all(ink)[0]).is_empty()
   }
 }
 

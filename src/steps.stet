@@ -15,7 +15,7 @@ pub fn treat(edit chart: Chart, stroke: Stroke, max_pixels: Int) {
   // A ring starts with its top step, which its last stair also needs.
   overlap = if stroke.is_ring { step_sizes(stroke.pixels)[0] } else { 1 }
   path = stroke.pixels + stroke.pixels[1..overlap]
-  side_ends = bends.find(stroke)
+  side_ends = bends.find(chart.canvas.ink, stroke)
   for span in stairs.split(path).flat_map(whole => bends.cut(path, whole, side_ends)) {
     stair = path[span.first..=span.last]
 
