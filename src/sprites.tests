@@ -150,7 +150,7 @@ fn filled(ink: Set<Point>, width: Int, height: Int) -> Grid {
   grid
 }
 
-// The margin keeps a stroke from making or opening an area against the picture's edge.
+// With this margin, no stroke touches the picture's edge.
 fn filled_doodle(seed: Int) -> Grid {
   filled(Set.of(sketch(doodle(seed, 20, 3)).ink.map(pixel => pixel.plus(at(1, 1)))), 22, 22)
 }
@@ -223,6 +223,64 @@ test "no color leaks across a diagonal with a knee in it, however large the edit
   }
 
   expect printed.count("\n  move") >= 100 and printed.count("spoil the paint") >= 5
+}
+
+test "no color leaks in any doodle that runs up to the picture's edges" (
+  seed: u32,
+  settings: Settings,
+) {
+  _ = expect_no_leak(filled(sketch(doodle(Int(seed), 20, 3)).ink, 20, 20), settings)
+}
+
+// Takes a drawing of 40 by 5 cells, and puts its top along the picture's top, bottom, left or
+// right.
+fn filled_along_edge(pixels: [Point], edge: Int) -> Grid {
+  flipped = pixels.map(pixel => at(pixel.x, if edge & 1 == 0 { pixel.y } else { 4 - pixel.y }))
+  if edge < 2 { return filled(Set.of(flipped), 40, 5) }
+  filled(Set.of(flipped.map(pixel => at(pixel.y, pixel.x))), 5, 40)
+}
+
+// A row that often strays to the top of the picture. Some of its corners are doubled.
+fn shaky_row(seed: Int) -> List<Point> {
+  var rng = random.new(seed), pixels = List<Point>(), y = 1
+  for x in 0..40 {
+    if rng.below(if y == 1 { 7 } else { 2 }) == 0 {
+      if rng.below(4) == 0 { pixels.push(at(x, y)) }
+      y = if y != 1 { 1 } else if rng.below(4) == 0 { 2 } else { 0 }
+    }
+
+    pixels.push(at(x, y))
+  }
+
+  pixels
+}
+
+test "no color leaks around a shaky line along any edge, whichever edit is skipped" {
+  (edge, settings) = (each(0..4), Settings { max_pixels: each(3, 6) })
+  for seed in 0..25 {
+    drawn = filled_along_edge(shaky_row(4 * seed + edge), edge)
+    for pixel in suggested_pixels(expect_no_leak(drawn, settings)) {
+      _ = expect_no_leak(drawn, settings, [pixel])
+    }
+  }
+}
+
+test "a bump leaves any edge just if one color was drawn on both sides of it" {
+  (edge, width, doubled) = (each(0..4), each(1..=3), each(0..=1))
+  row = List.filled_by(40, x => at(x, 1)).filter(pixel => not (20 <= pixel.x < 20 + width))
+  bump = List.filled_by(width + 2 * doubled, x => at(20 - doubled + x, 0))
+  grid = filled_along_edge(row + bump, edge)
+  beside_edge = areas(grid).filter(area => area.size < 40)
+  for (left, right) in [('g', 'g'), ('.', '.'), ('g', 's'), ('g', '.'), ('.', 's')] {
+    var drawn = copy grid
+    for cell in areas(grid).flat_map(area => area.keys()) { drawn[cell] = 'a' }
+    for cell in beside_edge[0] { drawn[cell] = u8(left) }
+    for cell in beside_edge[1] { drawn[cell] = u8(right) }
+
+    printed = expect_no_leak(drawn, Settings {})
+    expect printed.count("\n  move") == if left == right { width } else { 0 }
+    expect printed.count("spoil the paint") == if left != right { 1 } else { 0 }
+  }
 }
 
 fn suggested_pixels(printed: Str) -> List<Point> {
