@@ -14,7 +14,7 @@ The owner has settled the earlier ones. These two were decided without the owner
 5. A line that is already exactly straight is left alone. README.md's limits say what counts as one where lines meet.
 6. No pixel ends up more than one cell from where I drew it.
 7. My own file is never overwritten.
-8. No color leaks across a line, and no patch of paint is wiped out or cut in two.
+8. No color leaks across a line, even at the picture's edge, and no patch of paint is wiped out or cut in two.
 9. A locked cell never changes, whether it's ink, paint or blank.
 10. The pixels of a skipped edit stay as I drew them.
 11. With `--skip`, no pixel is moved or erased unless the report suggested just that without it.
@@ -31,6 +31,7 @@ They all hold for a colored sprite as they do for one ink.
 - A moved pixel keeps its color. A cell that ink leaves is colored by a vote of the cells that share a side with it, lie inside the picture, and are ink in neither the drawing nor the cleaned copy. Blank votes like any color, whether it's a dot or a space. The commonest wins, and a tie goes to the first of above, left, right and below. With no voters, the cell becomes blank.
 - Two paint cells of one color are linked if they share a side, or share a corner whose other two cells weren't both drawn as ink. A patch is the cells that links connect. A move may cover a paint cell only if it has a link, and the cells that it's linked to stay connected without it, within the eight around it. Only paint that was drawn, and isn't covered yet, counts. The cells that one edit covers are judged one at a time, in the order that its moves are listed.
 - An edit that takes a line past a cell without covering it is refused, "as it would spoil the paint", unless the cells beside the pixels that it takes away are all one color, on both sides of the line. Blank counts as a color there.
+- An edit that would pull a line off an edge of the picture is refused for the same reason, unless the nearest cells along that edge that weren't drawn as ink have one color, on both sides of the spot. Blank counts as a color there too. A line that still touches the edge at that spot, with fewer pixels, isn't pulled off it.
 - Ink under a `--lock` is treated and marked like `@`, but keeps its own character in the copy. Locked paint or blank is never covered, and has no mark of its own.
 - Where several reasons refuse an edit, those about the ink come first, then a locked cell that it would cover, and then the paint.
 - Pixels that share a side or a corner are connected. A stroke goes around a corner and not across it where it could do either, so a doubled corner isn't a junction.

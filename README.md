@@ -63,7 +63,7 @@ With `--ink kb`, every visible ASCII character is a color, except that `.` and a
     Wobble at (5,2): steps 4 1 4 -> 9
       move (5,2) to (5,1), leaving g
 
-A moved pixel keeps its color, and the cell that it leaves takes the commonest color beside it. An edit is rejected if it would wipe out a highlight, cut a band of shading, leave a color on the wrong side of the line, or cover a locked cell. NOTES.md has the exact rules.
+A moved pixel keeps its color, and the cell that it leaves takes the commonest color beside it. An edit is rejected if it would wipe out a highlight, cut a band of shading, leave a color on the wrong side of the line, let two colors meet at the picture's edge, or cover a locked cell. NOTES.md has the exact rules.
 
 ## Turning down a suggestion
 Read the report, and run the same command again with `--skip X,Y` added. X,Y is any pixel that a suggested edit would move or erase, so the position in its heading will do. A cell that a pixel would only move to won't, and nor will a pixel that's only in a rejected edit.
@@ -119,7 +119,7 @@ From the text that's read to the copy that's saved:
 And of the runs:
 - Laid end to end, a stroke's runs are the whole stroke, in order, and each begins on the last pixel of the one before (1).
 
-The proofs stop at the printed report, and at the calls that read and save files. They don't say that any edit is ever made, that an edit is the smallest, or that the program never panics. Nor do they say that a line keeps two areas apart: an edit can pull a line away from the picture's edge, and the areas on each side of that spot then meet.
+The proofs stop at the printed report, and at the calls that read and save files. They don't say that any edit is ever made, that an edit is the smallest, or that the program never panics. Nor do they say that a line keeps two areas apart.
 
 ## What's checked as it runs
 Every pixel of a run is checked against the run's line before it's called straight, and it's proved that no run skips that check (1).
@@ -133,10 +133,10 @@ Every pixel of a run is checked against the run's line before it's called straig
 - That no smaller edit was missed, in uneven steps. Where two bumps lie side by side, the larger may be flattened though the smaller would do (see REVIEWS.md).
 - That a rejected edit is listed, and just once, and that no edit is larger than `--max-pixels`.
 - That after a skip, every other suggested edit is made if it's still safe.
-- That no color leaks across a line (8). The proofs say where a new color comes from. That no line jumps over a cell of another color is only tested.
+- That no color leaks across a line (8). The proofs say where a new color comes from. That no line jumps over a cell of another color, or leaves the picture's edge between two colors, is only tested.
 - Which color wins a vote, and that paint is covered whenever the rule allows it.
 - Reading `--ink`, `--lock` and `--skip`, where the picture's edges are, and which reason is given for a rejection.
-- That a paint bucket would fill as many separate areas afterward, if no stroke touches the picture's edge.
+- That a paint bucket would fill as many separate areas afterward, if no stroke touches the picture's edge. At the edge, two areas of one color may become one.
 - That the report prints what was found, so that its edits, made by hand with their colors, give the cleaned copy (4).
 - That the copy keeps the image's size, byte order mark, line endings and blanks.
 - Telling that a file is the image, under another name, as standard input or through a pipe (7). A pipe's file is known only by its text, so `tr x '#' < a | line-doctor -o a` does replace a.

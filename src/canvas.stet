@@ -162,6 +162,7 @@ fn Canvas.refusal(self, proposal: Edit) -> Refusal? {
   if added.any(cell => @drawn.is_locked(cell)) { return :covers_lock }
   if not paint.may_cover_all(@drawn, @ink, added) { return :spoils_paint }
   if paint.would_leak(@drawn, @ink, erased, added) { return :spoils_paint }
+  if paint.opens_an_edge(@drawn, @ink, erased, added) { return :spoils_paint }
   none
 }
 

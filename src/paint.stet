@@ -107,3 +107,30 @@ fn jumps_a_cell(ink: Set<Point>, erased: [Point], added: [Point]) -> Bool {
 fn is_clear(ink: Set<Point>, added: [Point], cell: Point) -> Bool {
   not ink.has(cell) and not added.has(cell)
 }
+
+// A line that touches the picture's edge is all that parts the cells on each side of that spot.
+// Returns true if the edit would pull it off an edge, between two different colors.
+pub fn opens_an_edge(drawn: Picture, ink: Set<Point>, erased: [Point], added: [Point]) -> Bool {
+  erased.any(pixel => ways_along_edges(drawn, pixel).any(ways => {
+    beside = ways.map(way => first_past(pixel, way, cell => erased.has(cell)))
+    if not beside.all(cell => is_clear(ink, added, cell)) { return false }
+
+    shades = ways.map(way => drawn.color(first_past(pixel, way, cell => drawn.ink.has(cell))))
+    shades[0] != shades[1]
+  }))
+}
+
+// Returns the two ways along each edge of the picture that the cell is on.
+fn ways_along_edges(drawn: Picture, cell: Point) -> List<[Point; 2]> {
+  [up, left, right, down] = Point { x: 0, y: 0 }.sides()
+  var ways = List<[Point; 2]>()
+  if cell.y == 0 or cell.y == drawn.rows.size - 1 { ways.push([left, right]) }
+  if cell.x == 0 or cell.x == drawn.width - 1 { ways.push([up, down]) }
+  ways
+}
+
+fn first_past(start: Point, way: Point, is_passed: fn(Point) -> Bool) -> Point {
+  var cell = start
+  while is_passed(cell) { cell = cell.plus(way) }
+  cell
+}
