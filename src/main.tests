@@ -988,6 +988,37 @@ test "a line leaves the picture's edge only where one color is on both sides" wi
   })
 }
 
+test "of two bumps side by side, the smaller is flattened" with scenarios {
+  input = """
+    ########...#..........
+    ........###.##########
+
+    """
+  expected = """
+      0         10        20
+      0123456789012345678901
+    0 E#######...-..........
+    1 ........###+#########E
+
+    # stroke   E endpoint   J junction   % solid   @ locked
+    - take this pixel away   + put one here   ! its edit was rejected
+
+    Stroke 1: (0,0) to (21,1), 22 pixels in 3 straight runs
+      (0,0) to (10,1): slope 1/8, steps 8 3, line 0 <= 1x - 8y < 8
+      (10,1) to (11,0): slope -1/1, steps 1 1, line -11 <= -1x - 1y < -10
+      (11,0) to (21,1): slope 1/10, steps 1 10, line 2 <= 1x - 10y < 12
+
+    Wobble at (11,0): steps 1 3 1 4 -> 1 8
+      move (11,0) to (11,1)
+
+    1 edit suggested, 0 rejected. 1 pixel to move, 0 to erase.
+
+    """
+  with_tool(() => {
+    expect run_command("", input: input) == CommandResult { stdout: expected }
+  })
+}
+
 test "a picture that can't be read" with scenarios {
   hint = "isn't a pixel (use # for ink, @ for locked ink, and . or a space for blank, "
     + "or --ink for colors)"
