@@ -45,6 +45,7 @@ They all hold for a colored sprite as they do for one ink.
 - A true line's repeating steps (2 3 2 3 2 3) aren't reversals, even where it runs into a curve.
 - The first and last steps of a line or a curve may be cut short without being a flaw.
 - A bump is flattened only if the stroke is straight for three pixels more than its width on each side. Where the stroke ends or turns a square corner sooner, one more than its width will do.
+- Where two bumps lie side by side, and flattening the smaller leaves the stroke in as few straight runs, the smaller is tried first. It may then be as close to the stroke's end as it likes.
 - No cell changes twice in one run of the command. An edit that would need that is refused, so a second run on a very rough stroke may find more.
 - `--skip` names an edit of the report that the same command gives without any `--skip`. That edit is listed as skipped even if another skip would have made it unsafe.
 - Only a pixel that was drawn is marked `!`. An edit that was rejected anyway may name a cell that a skipped edit would have filled, and that cell is shown as it was drawn.
