@@ -33,6 +33,13 @@ def hatching():
     return {(left + x, top + y) for left in lefts for top in tops for x, y in enumerate(rows)}
 
 
+def uneven_hatching():
+    """The strokes are upright, and every other one begins a pixel lower."""
+    columns = [x for x, size in enumerate((2, 2, 2, 2, 4, 1, 1, 2, 2, 2, 2, 2)) for _ in range(size)]
+    tops, strokes = range(0, SIZE - 26, 26), range(337)
+    return {(3 * at + x, top + y) for top in tops for at in strokes for y, x in enumerate(columns) if y >= at % 2}
+
+
 def piece_count(ink):
     left, count = set(ink), 0
     while left:
@@ -106,10 +113,10 @@ assert copy == rows_as_text(rows), "the colored copy isn't what the report lists
 assert copy.startswith(locked), "a locked cell changed"
 
 
-def edits_made(*options):
+def edits_made(*options, seconds=60):
     """Returns the changes of each edit that's suggested, as (from, to) or (from,)."""
     command = [os.environ["PROGRAM"], "in", "-o", "clean", *options]
-    report = subprocess.check_output(command, text=True, timeout=60)
+    report = subprocess.check_output(command, text=True, timeout=seconds)
 
     def cells(line):
         return tuple((int(x), int(y)) for x, y in re.findall(r"\((\d+),(\d+)\)", line))
@@ -132,3 +139,7 @@ for drawn in (shaky_lines(), hatching()):
     with open("clean") as file:
         assert file.read() == as_text(cleaned), "with skips, the copy isn't what the report lists"
     assert piece_count(cleaned) == piece_count(drawn), "a skip left a stroke broken or joined"
+
+with open("in", "w") as file:
+    file.write(as_text(uneven_hatching()))
+assert len(edits_made(seconds=30)) == 13143, "a stroke of the hatching wasn't mended"
