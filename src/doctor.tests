@@ -336,6 +336,22 @@ test "strokes that wait for one another are mended in good time, whichever way t
   expect chart.canvas.ink == Set.of(oriented(mended, way))
 }
 
+// Strokes are visited in the reading order of their tops, so here that isn't from side to side.
+test "upright strokes that wait for one another are mended in good time, however ragged" {
+  way = each(4..8)
+
+  // In the second, two wobbles wait for the strokes on opposite sides.
+  steps = each("2 2 2 2 4 1 1 2 2 2 2 2", "2 2 2 2 4 1 1 2 2 2 2 2 2 1 1 4 2 2 2 2")
+  var rng = random.new(way), drawn = List<Point>()
+  for y in 0..1500 {
+    whole = stair(steps).map(pixel => pixel.plus(Point { x: 0, y: 3 * y }))
+    drawn.extend(whole[rng.below(4)..whole.size - rng.below(4)])
+  }
+
+  cleaned = strokes.follow_all(examined(drawing(oriented(drawn, way))).canvas.ink)
+  expect cleaned.size == 1500 and cleaned.all(stroke => is_straight(stroke.pixels))
+}
+
 // Returns the edge of a filled ellipse. A heavy one has every corner doubled.
 fn ellipse(half_width: Int, half_height: Int, is_heavy: Bool) -> List<Point> {
   (a, b) = (2 * half_width + 1, 2 * half_height + 1)
