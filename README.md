@@ -131,6 +131,7 @@ Every pixel of a run is checked against the run's line before it's called straig
 - That a straight side keeps its steps at a sharp point (14): with a line tool's sides of 6 to 11 pixels at every angle, in small triangles, and in large polygons.
 - Finding the flaws, that no edit makes a corner unless another is skipped, and that no pixel is moved off the picture.
 - That no smaller edit was missed, in uneven steps and where two bumps lie side by side.
+- That close hatching is mended in good time, though each stroke has to wait for the next.
 - That a rejected edit is listed, and just once, and that no edit is larger than `--max-pixels`.
 - That after a skip, every other suggested edit is made if it's still safe.
 - That no color leaks across a line (8). The proofs say where a new color comes from. That no line jumps over a cell of another color, or leaves the picture's edge between two colors, is only tested.

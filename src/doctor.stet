@@ -3,6 +3,7 @@ import ./bumps
 import ./chart { Chart }
 import ./corners
 import ./picture { Picture }
+import ./point { Point }
 import ./steps
 import ./straights
 import ./strokes { Stroke }
@@ -22,15 +23,42 @@ pub fn examine(take drawn: Picture, settings: Settings) -> Chart {
   loop {
     chart.forget_rejections()
     edit_count = chart.edit_count
-    var round = strokes.follow_all(chart.canvas.ink)
-    if is_upward { round.reverse() }
-    for stroke in round { treat(edit chart, stroke, settings) }
+    round = strokes.follow_all(chart.canvas.ink)
+    if is_upward {
+      treat_in_turn(edit chart, round.reversed(), settings)
+    } else {
+      for stroke in round { treat(edit chart, stroke, settings) }
+    }
 
     if chart.edit_count == edit_count and not is_upward { return chart }
 
-    // In close hatching, each stroke may be waiting for the next to get out of its way. Going down
-    // the picture would free only one of them in each round.
+    // In close hatching, each stroke may be waiting for the next to get out of its way. A plain
+    // round would free only a few of them.
     is_upward = not is_upward and chart.findings.any(each => each.refusal == :joins)
+  }
+}
+
+// Treats each stroke, and comes back to one that had no room as soon as the ink in its way moves.
+fn treat_in_turn(edit chart: Chart, round: [Stroke], settings: Settings) {
+  var turns = List.filled_by(round.size, at => at), done = 0
+  var wanted = Map<Point, Int>()  // the stroke that couldn't move to this cell
+  var waiting = Set<Int>()
+  while turns.get(done) is some(at) {
+    done += 1
+    (edit_count, finding_count) = (chart.edit_count, chart.findings.size)
+    treat(edit chart, round[at], settings)
+
+    // A stroke that's been edited has to be followed again, in the next round.
+    if chart.edit_count == edit_count { waiting.add(at) }
+    for finding in chart.findings[finding_count..] {
+      if finding.refusal == :joins {
+        for cell in finding.proposal.added() { wanted[cell] = at }
+      } else if finding.refusal is none {
+        for cell in finding.proposal.erased().flat_map(pixel => pixel.neighbors().list()) {
+          if wanted.get(cell) is some(other) and waiting.swap_remove(other) { turns.push(other) }
+        }
+      }
+    }
   }
 }
 
