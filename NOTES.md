@@ -1,10 +1,9 @@
 # Notes
 
 ## Open questions
-The owner has settled the earlier ones. These two were decided without the owner.
+The owner has settled the earlier ones.
 
-- **What becomes of an edit that counted on a skipped one?** "Treated as usual" is taken to mean that each later edit is judged again, in order, on the picture as it then is. If it's no longer safe, it's rejected where it stands in the list, with the usual reason, since rules 2, 3 and 8 come first. If it's safe, it's made, even where that leaves a new doubled corner, as skipping (2,0) does in the rows `###`, `..#` and `...###`. The alternative is to reject that one too, with a new reason.
-- **Which steps does the heading of such an edit show?** The ones that it showed with nothing skipped, though the stroke may now run differently there. The alternative is to count them again, which makes the two reports harder to compare.
+- **Should a stray pixel near the end of a line cost only one move?** Within the last few pixels, it can be read as part of the line, and the steps before it are then evened out to suit. In the steps 3 2 3 2 3 2 3 2 3 2 3 2 4 1 3 2, five pixels move where one would do. No ticket names this, so it's left, and README.md gives it as a limit.
 
 ## Rules that must always hold
 1. A run is called straight only if one exact line, with whole-number slope terms, accounts for all its pixels.
@@ -48,5 +47,6 @@ They all hold for a colored sprite as they do for one ink.
 - Where two bumps lie side by side, and flattening the smaller leaves the stroke in as few straight runs, the smaller is tried first. It may then be as close to the stroke's end as it likes.
 - No cell changes twice in one run of the command. An edit that would need that is refused, so a second run on a very rough stroke may find more.
 - `--skip` names an edit of the report that the same command gives without any `--skip`. That edit is listed as skipped even if another skip would have made it unsafe.
+- After a skip, each later edit is judged again, in order, on the picture as it then is. If it's no longer safe, it's rejected where it stands in the list, with the usual reason. Either way, its heading shows the steps that it did with nothing skipped.
 - Only a pixel that was drawn is marked `!`. An edit that was rejected anyway may name a cell that a skipped edit would have filled, and that cell is shown as it was drawn.
 - The cleaned copy keeps the image's byte order mark, line endings and row lengths, except that a row grows if a pixel moves past its end. A new blank is a dot if the image has any, or else a space.

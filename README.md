@@ -88,8 +88,14 @@ Each flaw gets the smallest edit that's safe. If none is, the smallest is listed
 - A straight side of a longer stroke counts as a line if each of its ends is at a sharp point, a bend or the end of the stroke.
 - A sharp point is one of about 90 degrees or less, where two straight pieces of at least five pixels meet with no other pixel between them. An erased tip doesn't count toward the five, and nor does a pixel beyond a junction. With shorter sides or a blunter tip, it can't be told from a curve.
 - A bend is where two sides part by more than 8 pixels. Two lines of 40 pixels do that from a turn of about 20 degrees. Shorter sides and gentler bends can't be told from a curve, so they may be evened out as one: that happens to about 1 in 5 pairs of 10-pixel lines. Locking them prevents it.
+- A stray pixel in the last few of a line may be taken as part of it, and then several others move where that one would do.
+- A symmetric drawing may come out lopsided, since its flaws are treated one at a time.
+- A tick across a line may change its steps, even a few pixels away.
+- Two doubled corners may pass for a box's, and be kept. `--all-corners` finds them, but rounds real boxes too.
+- A rejected edit may name a cell that a suggested one fills, though it's blank in the drawing.
 - A cell that ink leaves becomes blank if each cell beside it is outside the picture or is ink, before or after the edits. That can make a hole in a fill, at the picture's edge or in a very heavy stroke. The report then says `leaving blank`, and locking that pixel prevents it.
 - An edit right beside a skipped one is still made if it's safe, though without the other it may leave an uneven step or a new doubled corner. Skipping both prevents that.
+- Empty input empties an existing `--out` file, as when the command before a pipe fails.
 - When the image comes through a pipe, `--out` won't change any file that ends with its text, even if it's only a duplicate. If the pipeline altered the text, its file isn't recognized.
 
 ## What's proved
