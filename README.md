@@ -99,54 +99,54 @@ Each flaw gets the smallest edit that's safe. If none is, the smallest is listed
 - When the image comes through a pipe, `--out` won't change any file that ends with its text, even if it's only a duplicate. If the pipeline altered the text, its file isn't recognized.
 
 ## What's proved
-The numbers are those of the rules in NOTES.md. Whatever edits are proposed, for any picture:
-- No endpoint, junction, solid or locked pixel is moved or erased (2). The cleaned picture has just the same endpoints, junctions and solid pixels, and each junction has as many arms as it had.
-- Nothing is broken or joined (3). Two pixels that stay where they were drawn are connected afterward exactly if they were before, and they're on one stroke exactly if they were before. That holds in a closed outline, and for strokes that meet somewhere else.
-- Every stroke ends on the pixels that it did, even on a solid area (2).
-- The edits that weren't rejected, all together, are the whole difference between the drawing and the cleaned picture, and every pixel that they list does differ (4).
-- Each move is from where a pixel was drawn to a cell that touches it and wasn't drawn as ink, so no pixel is moved again (6).
-- No locked paint or blank is covered (9).
-- No patch of paint is wiped out or cut in two (8). A patch is connected cells of one color, as NOTES.md defines it. Some of each still shows, in one piece.
+Whatever edits are proposed, for any picture:
+- No endpoint, junction, solid or locked pixel is moved or erased. The cleaned picture has just the same endpoints, junctions and solid pixels, and each junction has as many arms as it had.
+- Nothing is broken or joined. Two pixels that stay where they were drawn are connected afterward exactly if they were before, and they're on one stroke exactly if they were before. That holds in a closed outline, and for strokes that meet somewhere else.
+- Every stroke ends on the pixels that it did, even on a solid area.
+- The edits that weren't rejected, all together, are the whole difference between the drawing and the cleaned picture, and every pixel that they list does differ.
+- Each move is from where a pixel was drawn to a cell that touches it and wasn't drawn as ink, so no pixel is moved again.
+- No locked paint or blank is covered.
+- No patch of paint is wiped out or cut in two. A patch is connected cells of one color, as NOTES.md defines it. Some of each still shows, in one piece.
 
 With `--skip`, all of that still holds, and:
-- The pixels of a skipped edit stay where they were drawn (10).
-- Every move or erasure is one that was suggested without `--skip` (11). With no skips, the suggestions are passed on untouched (12).
+- The pixels of a skipped edit stay where they were drawn.
+- Every move or erasure is one that was suggested without `--skip`. With no skips, the suggestions are passed on untouched.
 - The same edits are listed in the same order. One that was rejected anyway keeps its reason. Any other is marked as skipped if you named a pixel that it would move or erase, and only then.
 - Any pixel that a suggested edit would move or erase can be skipped. If you name any other, no copy is saved and no report is made.
 
 From the text that's read to the copy that's saved:
 - The reader accepts just the texts that are described above and in NOTES.md, and finds just the colors, the ink and the `@` locks that they show.
-- The copy is valid text that the reader accepts, and it reads back as the cleaned picture, with the same locks (4). The report is made from the same edits.
-- In the copy, only a cell that ink has come to or left changes its color, and a locked cell never does (4, 9).
-- A cell that ink has come to has the color of a pixel that's listed as moving there (4).
-- A cell that ink has left takes its color from a cell that shares a side with it, and that isn't ink before or after the edits (part of 8). If there's no such cell, it becomes blank, even in the middle of a fill.
-- The program changes a file only by saving the copy, and only after a check has found that the file isn't the image (part of 7). That check itself is only tested.
+- The copy is valid text that the reader accepts, and it reads back as the cleaned picture, with the same locks. The report is made from the same edits.
+- In the copy, only a cell that ink has come to or left changes its color, and a locked cell never does.
+- A cell that ink has come to has the color of a pixel that's listed as moving there.
+- A cell that ink has left takes its color from a cell that shares a side with it, and that isn't ink before or after the edits. If there's no such cell, it becomes blank, even in the middle of a fill.
+- The program changes a file only by saving the copy, and only after a check has found that the file isn't the image. That check itself is only tested.
 
 And of the runs:
-- Laid end to end, a stroke's runs are the whole stroke, in order, and each begins on the last pixel of the one before (1).
+- Laid end to end, a stroke's runs are the whole stroke, in order, and each begins on the last pixel of the one before.
 
 The proofs stop at the printed report, and at the calls that read and save files. They don't say that any edit is ever made, that an edit is the smallest, or that the program never panics. Nor do they say that a line keeps two areas apart.
 
 ## What's checked as it runs
-Every pixel of a run is checked against the run's line before it's called straight, and it's proved that no run skips that check (1).
+Every pixel of a run is checked against the run's line before it's called straight, and it's proved that no run skips that check.
 
 ## What's only tested
 - That the strokes in the report cover all the thin ink, and that every straight run is recognized, with its smallest slope terms. Runs are compared with trying all slopes on short paths.
-- That a true line is left alone (5): by itself, ending on a solid area, ending on or crossing a row or a column, and beside strokes that are edited. For a polygon's long sides, and where two slanted lines meet, only their steps are tested, since they can make a doubled corner. Short sides, and lines that overlap, can be edited (see Limits).
-- That a true line with extra corner pixels comes out straight with nothing moved (13). On short paths, that's compared with trying every choice of corners.
-- That a straight side keeps its steps at a sharp point (14): with a line tool's sides of 6 to 11 pixels at every angle, in small triangles, and in large polygons.
+- That a true line is left alone: by itself, ending on a solid area, ending on or crossing a row or a column, and beside strokes that are edited. For a polygon's long sides, and where two slanted lines meet, only their steps are tested, since they can make a doubled corner. Short sides, and lines that overlap, can be edited (see Limits).
+- That a true line with extra corner pixels comes out straight with nothing moved. On short paths, that's compared with trying every choice of corners.
+- That a straight side keeps its steps at a sharp point: with a line tool's sides of 6 to 11 pixels at every angle, in small triangles, and in large polygons.
 - Finding the flaws, that no edit makes a corner unless another is skipped, and that no pixel is moved off the picture.
 - That no smaller edit was missed, in uneven steps and where two bumps lie side by side.
 - That close hatching is mended in good time, though each stroke has to wait for the next.
 - That a rejected edit is listed, and just once, and that no edit is larger than `--max-pixels`.
 - That after a skip, every other suggested edit is made if it's still safe.
-- That no color leaks across a line (8). The proofs say where a new color comes from. That no line jumps over a cell of another color, or leaves the picture's edge between two colors, is only tested.
+- That no color leaks across a line. The proofs say where a new color comes from. That no line jumps over a cell of another color, or leaves the picture's edge between two colors, is only tested.
 - Which color wins a vote, and that paint is covered whenever the rule allows it.
 - Reading `--ink`, `--lock` and `--skip`, where the picture's edges are, and which reason is given for a rejection.
 - That a paint bucket would fill as many separate areas afterward, if no stroke touches the picture's edge. At the edge, two areas of one color may become one.
-- That the report prints what was found, so that its edits, made by hand with their colors, give the cleaned copy (4).
+- That the report prints what was found, so that its edits, made by hand with their colors, give the cleaned copy.
 - That the copy keeps the image's size, byte order mark, line endings and blanks.
-- Telling that a file is the image, under another name, as standard input or through a pipe (7). A pipe's file is known only by its text, so `tr x '#' < a | line-doctor -o a` does replace a.
+- Telling that a file is the image, under another name, as standard input or through a pipe. A pipe's file is known only by its text, so `tr x '#' < a | line-doctor -o a` does replace a.
 
 ## The code
 | In src/ | What it does |
