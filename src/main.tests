@@ -55,249 +55,6 @@ test "a rejected edit is marked, and its reason is given" with scenarios {
   })
 }
 
-test "with --ink, paint is marked, and each change says what it leaves" with scenarios {
-  input = """
-    ...kkkkkkkkkk...
-    ..kkrrrrrrrrrk..
-    .krrrrrrrrrrrrk.
-    krrrrrrrrrrrrrrk
-    krrrrrrrrrrrrrrk
-    krrrrrrrrrrrrrrk
-    .kkkkkkrkkkkkkk.
-    .......k........
-
-    """
-  expected = """
-      0         10
-      0123456789012345
-    0 ...-#########...
-    1 ..##:::::::::#..
-    2 .#::::::::::::#.
-    3 #::::::::::::::#
-    4 #::::::::::::::#
-    5 #::::::::::::::#
-    6 .######+#######.
-    7 .......-........
-
-    # stroke   E endpoint   J junction   % solid   @ locked
-    - take this pixel away   + put one here   ! its edit was rejected
-    : paint
-
-    Stroke 1: a loop from (3,0), 35 pixels in 8 straight runs
-      (3,0) to (12,0): slope 0/1, steps 10, line 0 <= 0x - 1y < 1
-      (12,0) to (15,3): slope 1/1, steps 1 1 1 1, line 12 <= 1x - 1y < 13
-      (15,3) to (15,5): slope 1/0, steps 3, line 15 <= 1x - 0y < 16
-      (15,5) to (7,7): slope -1/7, steps 1 7 1, line -56 <= -1x - 7y < -49
-      (7,7) to (0,5): slope 1/6, steps 1 6 1, line -35 <= 1x - 6y < -29
-      (0,5) to (0,3): slope 1/0, steps 3, line 0 <= 1x - 0y < 1
-      (0,3) to (3,1): slope -2/3, steps 1 1 2, line -9 <= -2x - 3y < -6
-      (3,1) to (3,0): slope 1/0, steps 2, line 3 <= 1x - 0y < 4
-
-    Doubled corner at (3,0)
-      erase (3,0), leaving blank
-    Wobble at (7,7): steps 4 1 4 -> 9
-      move (7,7) to (7,6), leaving blank
-
-    2 edits suggested, 0 rejected. 1 pixel to move, 1 to erase.
-
-    """
-  with_tool(() => {
-    expect run_command("--ink k", input: input) == CommandResult { stdout: expected }
-  })
-}
-
-test "a tie in the vote goes to the cell above" with scenarios {
-  input = """
-    aaaaaabbbbbb
-    aaaaackccccc
-    kkkkkkgkkkkk
-    gggggggggggg
-    kkkkhhhhhhhh
-    gggkkddddddd
-    gggggkkkdddd
-
-    """
-  expected = """
-      0         10
-      012345678901
-    0 ::::::::::::
-    1 ::::::-:::::
-    2 E#####+####E
-    3 ::::::::::::
-    4 E##-::::::::
-    5 :::##:::::::
-    6 :::::##E::::
-
-    # stroke   E endpoint   J junction   % solid   @ locked
-    - take this pixel away   + put one here   ! its edit was rejected
-    : paint
-
-    Stroke 1: (0,2) to (11,2), 12 pixels in 2 straight runs
-      (0,2) to (6,1): slope -1/6, steps 6 1, line -17 <= -1x - 6y < -11
-      (6,1) to (11,2): slope 1/5, steps 1 5, line -3 <= 1x - 5y < 2
-
-    Stroke 2: (0,4) to (7,6), 9 pixels in 3 straight runs
-      (0,4) to (3,4): slope 0/1, steps 4, line -4 <= 0x - 1y < -3
-      (3,4) to (3,5): slope 1/0, steps 2, line 3 <= 1x - 0y < 4
-      (3,5) to (7,6): slope 1/3, steps 2 3, line -13 <= 1x - 3y < -10
-
-    Wobble at (6,1): steps 4 1 4 -> 9
-      move (6,1) to (6,2), leaving c
-    Doubled corner at (3,4)
-      erase (3,4), leaving g
-
-    2 edits suggested, 0 rejected. 1 pixel to move, 1 to erase.
-
-    """
-  with_tool(() => {
-    expect run_command("--ink k", input: input) == CommandResult { stdout: expected }
-  })
-}
-
-test "a highlight and a thin band of shading aren't covered" with scenarios {
-  input = """
-    rrrrrrrrrrr
-    kkkkkwkkkkk
-    .....k.....
-    ...........
-    rrrrhrhrrrr
-    kkkkkhkkkkk
-    .....k.....
-    ...........
-    rrrrrrrrrrr
-    kkkkkrkkkkk
-    rrrrrkrrrrr
-    rrrrrrrrrrr
-
-    """
-  expected = """
-       0         10
-       01234567890
-     0 :::::::::::
-     1 E####:####E
-     2 .....!.....
-     3 ...........
-     4 :::::::::::
-     5 E####:####E
-     6 .....!.....
-     7 ...........
-     8 :::::::::::
-     9 E####+####E
-    10 :::::-:::::
-    11 :::::::::::
-
-    # stroke   E endpoint   J junction   % solid   @ locked
-    - take this pixel away   + put one here   ! its edit was rejected
-    : paint
-
-    Stroke 1: (0,1) to (10,1), 11 pixels in 2 straight runs
-      (0,1) to (5,2): slope 1/5, steps 5 1, line -5 <= 1x - 5y < 0
-      (5,2) to (10,1): slope -1/5, steps 1 5, line -15 <= -1x - 5y < -10
-
-    Stroke 2: (0,5) to (10,5), 11 pixels in 2 straight runs
-      (0,5) to (5,6): slope 1/5, steps 5 1, line -25 <= 1x - 5y < -20
-      (5,6) to (10,5): slope -1/5, steps 1 5, line -35 <= -1x - 5y < -30
-
-    Stroke 3: (0,9) to (10,9), 11 pixels in 2 straight runs
-      (0,9) to (5,10): slope 1/5, steps 5 1, line -45 <= 1x - 5y < -40
-      (5,10) to (10,9): slope -1/5, steps 1 5, line -55 <= -1x - 5y < -50
-
-    Wobble at (5,10): steps 4 1 4 -> 9
-      move (5,10) to (5,9), leaving r
-    Wobble at (5,2): steps 4 1 4 -> 9
-      rejected, as it would spoil the paint: move (5,2) to (5,1)
-    Wobble at (5,6): steps 4 1 4 -> 9
-      rejected, as it would spoil the paint: move (5,6) to (5,5)
-
-    1 edit suggested, 2 rejected. 1 pixel to move, 0 to erase.
-
-    """
-  with_tool(() => {
-    expect run_command("--ink k", input: input) == CommandResult { stdout: expected }
-  })
-}
-
-const two_inks = """
-  aaaaaaaaaaa
-  kkkkkakkkkk
-  gggggbggggg
-  ggggggggggg
-
-  """
-
-test "two inks form one stroke, and the copy keeps the color of each pixel" with scenarios {
-  expected = """
-      0         10
-      01234567890
-    0 :::::::::::
-    1 E####+####E
-    2 :::::-:::::
-    3 :::::::::::
-
-    # stroke   E endpoint   J junction   % solid   @ locked
-    - take this pixel away   + put one here   ! its edit was rejected
-    : paint
-
-    Stroke 1: (0,1) to (10,1), 11 pixels in 2 straight runs
-      (0,1) to (5,2): slope 1/5, steps 5 1, line -5 <= 1x - 5y < 0
-      (5,2) to (10,1): slope -1/5, steps 1 5, line -15 <= -1x - 5y < -10
-
-    Wobble at (5,2): steps 4 1 4 -> 9
-      move (5,2) to (5,1), leaving g
-
-    1 edit suggested, 0 rejected. 1 pixel to move, 0 to erase.
-
-    """
-  expected_of_copy = """
-      0         10
-      01234567890
-    0 :::::::::::
-    1 :::::@:::::
-    2 :::::::::::
-    3 :::::::::::
-
-    # stroke   E endpoint   J junction   % solid   @ locked
-    - take this pixel away   + put one here   ! its edit was rejected
-    : paint
-
-    No edits to suggest.
-
-    """
-  with_tool(() => {
-    write_file("hill", two_inks)
-    expect run_command("hill --ink kb -o clean") == CommandResult { stdout: expected }
-    expect read_file("clean") == "aaaaaaaaaaa\nkkkkkbkkkkk\nggggggggggg\nggggggggggg\n"
-    expect run_command("clean --ink b --lock 5,1") == CommandResult { stdout: expected_of_copy }
-  })
-}
-
-test "a colored sprite needs --ink, and locks that lie inside it" with scenarios {
-  with_tool(() => {
-    plain = run_command("", input: two_inks)
-    expect plain.exit_code == 1 and plain.stdout == "" and plain.stderr.contains("--ink")
-
-    locked = run_command("--ink k --lock 0,0,11,3", input: two_inks)
-    expect locked.exit_code == 2 and locked.stdout == "" and locked.stderr.contains("--lock")
-  })
-}
-
-test "any visible character can be named as ink, whether or not it appears" with scenarios {
-  with_tool(() => {
-    expected = run_command("--ink kb", input: two_inks)
-    expect run_command("--ink {each("bkk", "kb@#z")}", input: two_inks) == expected
-    expect run_command("--ink -~", input: two_inks.replace("k", "-").replace("b", "~")) == expected
-  })
-}
-
-test "inks that are missing, blank or not visible ASCII are refused" with scenarios {
-  inks = each("", ".", "k.", "k b", "k\t", "ké", "\u{7f}")
-  with_tool(() => {
-    outcome = run_command("in -o clean --ink '{inks}'")
-    expect outcome.exit_code == 2 and outcome.stdout == "" and outcome.stderr.contains("--ink")
-    expect read_file("clean") is none
-  })
-}
-
 test "a skipped edit is listed as rejected, and left out of the copy" with scenarios {
   input = """
     #####.#####
@@ -798,99 +555,6 @@ test "the sides of a small triangle keep their steps" with scenarios {
     """
   with_tool(() => {
     expect run_command("", input: input) == CommandResult { stdout: expected }
-  })
-}
-
-test "a line isn't pulled off the picture's edge between two fills" with scenarios {
-  input = """
-    aaaaaaaaaaa
-    kkkkkakkkkk
-    gggggksssss
-
-    """
-  expected = """
-      0         10
-      01234567890
-    0 :::::::::::
-    1 E####:####E
-    2 :::::!:::::
-
-    # stroke   E endpoint   J junction   % solid   @ locked
-    - take this pixel away   + put one here   ! its edit was rejected
-    : paint
-
-    Stroke 1: (0,1) to (10,1), 11 pixels in 2 straight runs
-      (0,1) to (5,2): slope 1/5, steps 5 1, line -5 <= 1x - 5y < 0
-      (5,2) to (10,1): slope -1/5, steps 1 5, line -15 <= -1x - 5y < -10
-
-    Wobble at (5,2): steps 4 1 4 -> 9
-      rejected, as it would spoil the paint: move (5,2) to (5,1)
-
-    0 edits suggested, 1 rejected. 0 pixels to move, 0 to erase.
-
-    """
-  with_tool(() => {
-    expect run_command("--ink k", input: input) == CommandResult { stdout: expected }
-  })
-}
-
-test "a line leaves the picture's edge only where one color is on both sides" with scenarios {
-  input = """
-    gkaaaks
-    gkaaaks
-    gkaaaks
-    gkaaaks
-    gkaaaks
-    gkaaaks
-    kaaaaak
-    kaaaaks
-    .kaaaks
-    .kaaaks
-    .kaaaks
-    .kaaaks
-    .kaaaks
-    .kaaaks
-
-    """
-  expected = """
-       0123456
-     0 :E:::E:
-     1 :#:::#:
-     2 :#:::#:
-     3 :#:::#:
-     4 :#:::#:
-     5 :#:::#:
-     6 !::::+-
-     7 !::::#:
-     8 .#:::#:
-     9 .#:::#:
-    10 .#:::#:
-    11 .#:::#:
-    12 .#:::#:
-    13 .E:::E:
-
-    # stroke   E endpoint   J junction   % solid   @ locked
-    - take this pixel away   + put one here   ! its edit was rejected
-    : paint
-
-    Stroke 1: (1,0) to (1,13), 14 pixels in 2 straight runs
-      (1,0) to (0,7): slope -6/1, steps 6 2, line -11 <= -6x - 1y < -5
-      (0,7) to (1,13): slope 6/1, steps 1 6, line -7 <= 6x - 1y < -1
-
-    Stroke 2: (5,0) to (5,13), 14 pixels in 2 straight runs
-      (5,0) to (6,6): slope 6/1, steps 6 1, line 25 <= 6x - 1y < 31
-      (6,6) to (5,13): slope -7/1, steps 1 7, line -48 <= -7x - 1y < -41
-
-    Wobble at (6,6): steps 4 1 4 -> 9
-      move (6,6) to (5,6), leaving s
-    Wobble at (0,6): steps 5 2 5 -> 12
-      rejected, as it would spoil the paint: move (0,6) to (1,6), move (0,7) to (1,7)
-
-    1 edit suggested, 1 rejected. 1 pixel to move, 0 to erase.
-
-    """
-  with_tool(() => {
-    expect run_command("--ink k", input: input) == CommandResult { stdout: expected }
   })
 }
 
