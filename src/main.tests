@@ -76,6 +76,38 @@ test "a byte order mark changes nothing in the report, and stays in the copy" wi
   })
 }
 
+test "an image may have a byte order mark, CR LF, spaces and short rows" with scenarios {
+  input = "\u{feff}##\r\n  ##\r\n    ###\r\n       #\r\n"
+    + "        ##\r\n          ####\r\n            ##\r\n"
+  expected = """
+      0         10
+      01234567890123
+    0 E#
+    1 ..##
+    2 ....##-
+    3 ......+#
+    4 ........##
+    5 ..........##%%
+    6 ............%%
+
+    # stroke   E endpoint   J junction   % solid   @ locked
+    - take this pixel away   + put one here   ! its edit was rejected
+
+    Stroke 1: (0,0) to (12,5), 13 pixels in 2 straight runs
+      (0,0) to (7,3): slope 2/5, steps 2 2 3 1, line -2 <= 2x - 5y < 3
+      (7,3) to (12,5): slope 2/5, steps 1 2 3, line -5 <= 2x - 5y < 0
+
+    Wobble at (6,2): steps 2 3 1 2 -> 2 2 2 2
+      move (6,2) to (6,3)
+
+    1 edit suggested, 0 rejected. 1 pixel to move, 0 to erase.
+
+    """
+  with_tool(() => {
+    expect run_command("", input: input) == CommandResult { stdout: expected }
+  })
+}
+
 const hill: [u8] = embed "../examples/hill.txt"
 
 test "the example in README.md has a flaw of each kind" with scenarios {

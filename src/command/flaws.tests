@@ -279,3 +279,146 @@ test "the sides of a small triangle keep their steps" with scenarios {
     expect run_command("", input: input) == CommandResult { stdout: expected }
   })
 }
+
+test "a step that's out of order in a curve is a reversal" with scenarios {
+  input = """
+    #####...........
+    .....###........
+    ........####....
+    ............##..
+    ..............#.
+    ...............#
+
+    """
+  expected = """
+      0         10
+      0123456789012345
+    0 E####...........
+    1 .....###+.......
+    2 ........-###....
+    3 ............##..
+    4 ..............#.
+    5 ...............E
+
+    # stroke   E endpoint   J junction   % solid   @ locked
+    - take this pixel away   + put one here   ! its edit was rejected
+
+    Stroke 1: (0,0) to (15,5), 16 pixels in 3 straight runs
+      (0,0) to (4,0): slope 0/1, steps 5, line 0 <= 0x - 1y < 1
+      (4,0) to (13,3): slope 2/7, steps 1 3 4 2, line 2 <= 2x - 7y < 9
+      (13,3) to (15,5): slope 1/1, steps 1 1 1, line 10 <= 1x - 1y < 11
+
+    Reversal at (8,2): steps 5 3 4 2 -> 5 4 3 2
+      move (8,2) to (8,1)
+
+    1 edit suggested, 0 rejected. 1 pixel to move, 0 to erase.
+
+    """
+  with_tool(() => {
+    expect run_command("", input: input) == CommandResult { stdout: expected }
+  })
+}
+
+test "strokes that wait for one another are listed in the order that they get room" with scenarios {
+  input = """
+    #.....#..............
+    #..#..#..#...........
+    .#..#..#..#..........
+    .#..#..#..#..........
+    ..#..#..#..#.........
+    ..#..#..#..#.........
+    ...#..#..#..#........
+    ...#..#..#..#........
+    ....#..#..#..#.......
+    ....#..#..#..#.......
+    ....#..#..#..#.......
+    ....#..#..#..#.......
+    .....#..#..#..#......
+    ......#..#..#..#.....
+    .......#..#..#..#....
+    .......#..#..#..#....
+    ........#..#..#..#...
+    ........#..#..#..#...
+    .........#..#..#..#..
+    .........#..#..#..#..
+    ..........#..#..#..#.
+    ..........#..#..#..#.
+    ...........#..#..#..#
+    ...........#..#..#..#
+
+    """
+  expected = """
+       0         10        20
+       012345678901234567890
+     0 E.....E..............
+     1 #..E..#..E...........
+     2 .#..#..#..#..........
+     3 .#..#..#..#..........
+     4 ..#..#..#..#.........
+     5 ..#..#..#..#.........
+     6 ...#..#..#..#........
+     7 ...#..#..#..#........
+     8 ....#..#..#..#.......
+     9 ....#..#..#..#.......
+    10 ....-+.-+.-+.-+......
+    11 ....-+.-+.-+.-+......
+    12 .....-+.-+.-+.-+.....
+    13 ......#..#..#..#.....
+    14 .......#..#..#..#....
+    15 .......#..#..#..#....
+    16 ........#..#..#..#...
+    17 ........#..#..#..#...
+    18 .........#..#..#..#..
+    19 .........#..#..#..#..
+    20 ..........#..#..#..#.
+    21 ..........#..#..#..#.
+    22 ...........#..#..#..#
+    23 ...........E..E..E..E
+
+    # stroke   E endpoint   J junction   % solid   @ locked
+    - take this pixel away   + put one here   ! its edit was rejected
+
+    Stroke 1: (0,0) to (11,23), 24 pixels in 3 straight runs
+      (0,0) to (4,9): slope 2/1, steps 2 2 2 2 2, line -1 <= 2x - 1y < 1
+      (4,9) to (5,12): slope 3/1, steps 3 1, line 1 <= 3x - 1y < 4
+      (5,12) to (11,23): slope 11/6, steps 1 1 2 2 2 2 2, line -17 <= 11x - 6y < -6
+
+    Stroke 2: (6,0) to (17,23), 24 pixels in 3 straight runs
+      (6,0) to (10,9): slope 2/1, steps 2 2 2 2 2, line 11 <= 2x - 1y < 13
+      (10,9) to (11,12): slope 3/1, steps 3 1, line 19 <= 3x - 1y < 22
+      (11,12) to (17,23): slope 11/6, steps 1 1 2 2 2 2 2, line 49 <= 11x - 6y < 60
+
+    Stroke 3: (3,1) to (14,23), 23 pixels in 3 straight runs
+      (3,1) to (7,9): slope 2/1, steps 1 2 2 2 2, line 5 <= 2x - 1y < 7
+      (7,9) to (8,12): slope 3/1, steps 3 1, line 10 <= 3x - 1y < 13
+      (8,12) to (14,23): slope 11/6, steps 1 1 2 2 2 2 2, line 16 <= 11x - 6y < 27
+
+    Stroke 4: (9,1) to (20,23), 23 pixels in 3 straight runs
+      (9,1) to (13,9): slope 2/1, steps 1 2 2 2 2, line 17 <= 2x - 1y < 19
+      (13,9) to (14,12): slope 3/1, steps 3 1, line 28 <= 3x - 1y < 31
+      (14,12) to (20,23): slope 11/6, steps 1 1 2 2 2 2 2, line 82 <= 11x - 6y < 93
+
+    Wobble at (13,10): steps 2 4 1 1 2 -> 2 2 2 2 2
+      move (13,10) to (14,10)
+      move (13,11) to (14,11)
+      move (14,12) to (15,12)
+    Wobble at (11,12): steps 2 4 1 1 2 -> 2 2 2 2 2
+      move (11,12) to (12,12)
+      move (10,11) to (11,11)
+      move (10,10) to (11,10)
+    Wobble at (7,10): steps 2 4 1 1 2 -> 2 2 2 2 2
+      move (7,10) to (8,10)
+      move (7,11) to (8,11)
+      move (8,12) to (9,12)
+    Wobble at (5,12): steps 2 4 1 1 2 -> 2 2 2 2 2
+      move (5,12) to (6,12)
+      move (4,11) to (5,11)
+      move (4,10) to (5,10)
+
+    4 edits suggested, 0 rejected. 12 pixels to move, 0 to erase.
+
+    """
+  with_tool(() => {
+    expect run_command("", input: input) == CommandResult { stdout: expected }
+  })
+}

@@ -20,6 +20,16 @@ test "the image itself is never overwritten" with scenarios {
   })
 }
 
+test "the image isn't overwritten when --out spells its name another way" with scenarios {
+  bump = "#####.#####\n.....#.....\n"
+  with_tool(() => {
+    write_file("bump.txt", bump)
+    outcome = run_command("bump.txt -o ./bump.txt")
+    expect outcome.exit_code == 2 and outcome.stdout == "" and outcome.stderr.contains("--out")
+    expect read_file("bump.txt") == bump
+  })
+}
+
 test "the image isn't overwritten when it's piped in" with scenarios {
   message = "line-doctor: --out is the image itself, so choose another name\n"
   with_tool(() => {

@@ -266,3 +266,74 @@ test "skipped edits keep their places, and one that a lock rejected stays as it 
       == CommandResult { stdout: expected }
   })
 }
+
+test "an edit that needed the room from a skipped one is rejected" with scenarios {
+  input = """
+    ##..............
+    ..##............
+    ....####........
+    ##......#.......
+    ..##.....#......
+    ....####..##....
+    ##......#...##..
+    ..##.....#....##
+    ....####..##....
+    ........#...##..
+    .........#....##
+    ..........##....
+    ............##..
+    ..............##
+
+    """
+  expected = """
+       0         10
+       0123456789012345
+     0 E#..............
+     1 ..##............
+     2 ....##!!........
+     3 E#......!.......
+     4 ..##.....#......
+     5 ....##!!..##....
+     6 E#......!...##..
+     7 ..##.....#....#E
+     8 ....##--..##....
+     9 ......++-...##..
+    10 ........+#....#E
+    11 ..........##....
+    12 ............##..
+    13 ..............#E
+
+    # stroke   E endpoint   J junction   % solid   @ locked
+    - take this pixel away   + put one here   ! its edit was rejected
+
+    Stroke 1: (0,0) to (15,7), 16 pixels in 3 straight runs
+      (0,0) to (5,2): slope 1/2, steps 2 2 2, line 0 <= 1x - 2y < 2
+      (5,2) to (8,3): slope 1/3, steps 3 1, line -1 <= 1x - 3y < 2
+      (8,3) to (15,7): slope 4/7, steps 1 1 2 2 2, line 5 <= 4x - 7y < 12
+
+    Stroke 2: (0,3) to (15,10), 16 pixels in 3 straight runs
+      (0,3) to (5,5): slope 1/2, steps 2 2 2, line -6 <= 1x - 2y < -4
+      (5,5) to (8,6): slope 1/3, steps 3 1, line -10 <= 1x - 3y < -7
+      (8,6) to (15,10): slope 4/7, steps 1 1 2 2 2, line -16 <= 4x - 7y < -9
+
+    Stroke 3: (0,6) to (15,13), 16 pixels in 3 straight runs
+      (0,6) to (5,8): slope 1/2, steps 2 2 2, line -12 <= 1x - 2y < -10
+      (5,8) to (8,9): slope 1/3, steps 3 1, line -19 <= 1x - 3y < -16
+      (8,9) to (15,13): slope 4/7, steps 1 1 2 2 2, line -37 <= 4x - 7y < -30
+
+    Wobble at (6,8): steps 2 4 1 1 2 -> 2 2 2 2 2
+      move (6,8) to (6,9)
+      move (7,8) to (7,9)
+      move (8,9) to (8,10)
+    Wobble at (6,5): steps 2 4 1 1 2 -> 2 2 2 2 2
+      rejected, as you skipped it: move (6,5) to (6,6), move (7,5) to (7,6), move (8,6) to (8,7)
+    Wobble at (6,2): steps 2 4 1 1 2 -> 2 2 2 2 2
+      rejected, as it would join two strokes: move (6,2) to (6,3), move (7,2) to (7,3), move (8,3) to (8,4)
+
+    1 edit suggested, 2 rejected. 3 pixels to move, 0 to erase.
+
+    """
+  with_tool(() => {
+    expect run_command("--skip 7,5", input: input) == CommandResult { stdout: expected }
+  })
+}

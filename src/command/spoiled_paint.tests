@@ -157,3 +157,51 @@ test "a line leaves the picture's edge only where one color is on both sides" wi
     expect run_command("--ink k", input: input) == CommandResult { stdout: expected }
   })
 }
+
+test "a line isn't taken past a cell of another color" with scenarios {
+  input = """
+    kaaaaaaaaa
+    gkaaaaaaaa
+    ggkaaaaaaa
+    gggkkkaaaa
+    ggggggkaaa
+    ggggggkaaa
+    ggggggkaaa
+    gggggggkaa
+    ggggggggka
+    gggggggggk
+
+    """
+  expected = """
+      0123456789
+    0 E:::::::::
+    1 :#::::::::
+    2 ::#:::::::
+    3 :::#!!::::
+    4 ::::::!:::
+    5 ::::::!:::
+    6 ::::::#:::
+    7 :::::::#::
+    8 ::::::::#:
+    9 :::::::::E
+
+    # stroke   E endpoint   J junction   % solid   @ locked
+    - take this pixel away   + put one here   ! its edit was rejected
+    : paint
+
+    Stroke 1: (0,0) to (9,9), 12 pixels in 4 straight runs
+      (0,0) to (3,3): slope 1/1, steps 1 1 1 1, line 0 <= 1x - 1y < 1
+      (3,3) to (5,3): slope 0/1, steps 3, line -3 <= 0x - 1y < -2
+      (5,3) to (7,7): slope 3/1, steps 1 3 1, line 12 <= 3x - 1y < 15
+      (7,7) to (9,9): slope 1/1, steps 1 1 1, line 0 <= 1x - 1y < 1
+
+    Wobble at (4,3): steps 1 3 3 1 -> 1 1 1 1 1 1
+      rejected, as it would spoil the paint: move (4,3) to (4,4), erase (5,3), erase (6,4), move (6,5) to (5,5)
+
+    0 edits suggested, 1 rejected. 0 pixels to move, 0 to erase.
+
+    """
+  with_tool(() => {
+    expect run_command("--ink k --max-pixels 4", input: input) == CommandResult { stdout: expected }
+  })
+}
