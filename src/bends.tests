@@ -1,5 +1,6 @@
+import ./figures { Flatness, spelled, stair }
 import ./ruler { is_straight }
-import ./sketches { Flatness, listed, spelled, stair }
+import ./sketches { listed }
 
 fn bends_in(steps: Str) -> Text {
   pixels = stair(steps)

@@ -1,5 +1,5 @@
-import ./sketches { drawing, sketch, true_line }
-import ./strokes
+import ./figures { true_line }
+import ./sketches { drawing, sketch }
 
 fn treated(rows: Str) -> Chart {
   var chart = Chart(sketch(rows))

@@ -1,20 +1,13 @@
 import random
 import ./bends
-import ./point { Point }
+import ./figures {
+  Aim, center, each_small_aim, ellipse, hatching, line_at_center, oriented, rectangle, ruled, stair,
+  true_line, walk,
+}
+import ./outcomes { cleaned_steps, examined, is_one_run, moved_count, only_erases, verdicts }
 import ./ruler { is_straight }
 import ./shapes { corner_pixels }
-import ./sketches { doodle, drawing, lock_at, sketch, sprite, stair, steps_of, true_line, walk }
-
-fn examined(rows: Str) -> Chart { examine(sketch(rows), Settings {}) }
-
-fn verdicts(chart: Chart) -> Text {
-  chart.findings.map(each => "{each.flaw.name} {each.refusal?.name else "made"}").join(", ")
-}
-
-fn cleaned_steps(drawn: Str) -> Text {
-  chart = examined(drawing(stair(drawn)))
-  steps_of(strokes.follow_all(chart.canvas.ink)[0].pixels)
-}
+import ./sketches { doodle, drawing, lock_at, sketch, sprite }
 
 test cleaned_steps {
   "2 2 3 1 2 2 2 1 3 2 2"   => "2 2 2 2 2 2 2 2 2 2 2"
@@ -140,45 +133,10 @@ test "evening out the steps doesn't make a doubled corner" {
   expect chart.findings.all(finding => finding.flaw is not :doubled_corner)
 }
 
-// Turns and mirrors a drawing within its picture, in one of the eight ways.
-fn oriented(path: [Point], way: Int) -> List<Point> {
-  far = Point { x: path.map(each => each.x).max() else 0, y: path.map(each => each.y).max() else 0 }
-  path.map(pixel => {
-    x = if way & 1 == 0 { pixel.x } else { far.x - pixel.x }
-    y = if way & 2 == 0 { pixel.y } else { far.y - pixel.y }
-    if way & 4 == 0 { Point { x, y } } else { Point { x: y, y: x } }
-  })
-}
-
 test "a true line is left alone" (a: u8, b: u8, phase: u8, size: u8, way: u8) {
   run = Int(max(a, b)) + 1
   line = true_line(Int(min(a, b)), run, Int(phase) % run, 2 + Int(size) % 60)
   expect examined(drawing(oriented(line, Int(way)))).findings.is_empty()
-}
-
-type Term = Int where 0 <= it <= 11
-data Aim { a: Term, b: Term, phase: Term, way: u8 }
-
-const center = Point { x: 32, y: 32 }
-
-// Returns a true line whose pixel number `at` is the center.
-fn line_at_center(aim: Aim, size: Int, at: Int) -> List<Point> {
-  run = max(aim.a, aim.b) + 1
-  line = oriented(true_line(min(aim.a, aim.b), run, aim.phase % run, size), Int(aim.way))
-  line.map(pixel => pixel.minus(line[at]).plus(center))
-}
-
-fn rectangle(left: Int, top: Int, width: Int, height: Int) -> List<Point> {
-  List.filled_by(width * height, at => Point { x: left + at % width, y: top + at / width })
-}
-
-// Calls `check` on a line of each slope with terms up to 7, in each phase.
-fn each_small_aim(way: u8, check: fn(Aim)) {
-  for b in 0..7 {
-    for a in 0..=b {
-      for phase in 0..=b { check(Aim { a, b, phase, way }) }
-    }
-  }
 }
 
 test "a true line that ends on a solid area is left alone" {
@@ -228,22 +186,6 @@ test "a true line is left alone where it bends into another" {
   (first, second) = ("3 5 5 5 4 5 5 5 3", "2 2 2 2 2 2 2 2 2 2 2 2 2 2 2 2 2 2")
   expect is_straight(stair(first)) and is_straight(stair(second))
   expect examined(drawing(stair("{first} {second}"))).findings.is_empty()
-}
-
-// Draws straight from each corner to the next, as a paint program's line tool does.
-fn ruled(corners: [Point]) -> List<Point> {
-  var pixels = List<Point>()
-  for at in 1..corners.size {
-    way = corners[at].minus(corners[at - 1])
-    moves = max(way.x.abs(), way.y.abs())
-    for done in 0..=moves {
-      x = (2 * way.x * done + moves).floor_div(2 * moves)
-      y = (2 * way.y * done + moves).floor_div(2 * moves)
-      pixels.push(corners[at - 1].plus(Point { x, y }))
-    }
-  }
-
-  pixels
 }
 
 fn on_circle(radius: Int, degrees: Int) -> Point {
@@ -317,13 +259,6 @@ test "a true line is left alone while the strokes beside it are edited" {
   expect edit_count >= 40
 }
 
-// Returns copies of a stair, each three rows below the last.
-fn hatching(steps: Str, count: Int) -> List<Point> {
-  List
-    .filled_by(count, at => 3 * at)
-    .flat_map(y => { stair(steps).map(pixel => pixel.plus(Point { x: 0, y })) })
-}
-
 test "hatching is mended in good time, though each stroke has to wait for the one below" {
   chart = examined(drawing(hatching("2 2 4 1 1 2 2 2", 3000)))
   expect chart.canvas.ink == Set.of(hatching("2 2 2 2 2 2 2 2", 3000))
@@ -352,23 +287,6 @@ test "upright strokes that wait for one another are mended in good time, however
   expect cleaned.size == 1500 and cleaned.all(stroke => is_straight(stroke.pixels))
 }
 
-// Returns the edge of a filled ellipse. A heavy one has every corner doubled.
-fn ellipse(half_width: Int, half_height: Int, is_heavy: Bool) -> List<Point> {
-  (a, b) = (2 * half_width + 1, 2 * half_height + 1)
-  var filled = Set<Point>()
-  for y in -half_height..=half_height {
-    for x in -half_width..=half_width {
-      if (2 * x * b).pow(2) + (2 * y * a).pow(2) <= (a * b).pow(2) {
-        filled.add(Point { x: x + half_width, y: y + half_height })
-      }
-    }
-  }
-
-  filled.keys().filter(pixel => pixel.neighbors().any(other => {
-    not filled.has(other) and (is_heavy or not other.minus(pixel).is_diagonal())
-  }))
-}
-
 test "a symmetric outline stays symmetric" {
   (half_width, half_height, is_heavy) = each((25, 25, false), (26, 16, false), (20, 10, true))
   chart = examined(drawing(ellipse(half_width, half_height, is_heavy)))
@@ -385,12 +303,6 @@ test "a circle has no bend, so all its steps are examined" {
     ink = Set.of(ellipse(radius, radius, false))
     expect bends.find(ink, strokes.follow_all(ink)[0]).is_empty()
   }
-}
-
-fn only_erases(chart: Chart) -> Bool { chart.findings.all(each => each.flaw is :doubled_corner) }
-
-fn is_one_run(ink: Set<Point>) -> Bool {
-  strokes.follow_all(ink) is [stroke] and is_straight(stroke.pixels)
 }
 
 // Doubles about two in three of the line's corners, each on either side.
@@ -541,8 +453,6 @@ test "a triangle with three sharp points keeps its steps, if its sides have seve
     expect only_erases(examined(drawing(drawn)))
   })
 }
-
-fn moved_count(chart: Chart) -> Int { chart.changes().count(change => change.to is not none) }
 
 test "a true line with one pixel sticking out is straightened by moving one" {
   way = each(0..8)

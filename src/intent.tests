@@ -1,4 +1,4 @@
-import ./sketches { stair }
+import ./figures { stair }
 
 fn suspects_in(steps: Str) -> Text {
   path = stair(steps)

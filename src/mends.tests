@@ -1,4 +1,4 @@
-import ./sketches { Flatness, spelled, stair, steps_of }
+import ./figures { Flatness, spelled, stair, steps_of }
 
 fn all_closing(path: [Point], size: Int) -> List<Suggestion> {
   closing(path, Span { first: 1, last: path.size - 2 }, parts.seams(path)[0], size)

@@ -1,5 +1,5 @@
+import ./figures { Flatness, spelled, stair }
 import ./ruler { is_straight }
-import ./sketches { Flatness, spelled, stair }
 
 fn parts_of(steps: Str) -> Int { count(stair(steps)) }
 

@@ -3,9 +3,10 @@
 import random
 import ./copies
 import ./doctor { Settings }
+import ./figures { spelled, stair, walk }
 import ./ruler { is_straight }
 import ./shapes { corner_pixels, expect_same_shape, expect_same_strokes }
-import ./sketches { doodle, drawing, lock_at, sketch, spelled, stair, walk, whole_numbers }
+import ./sketches { doodle, drawing, lock_at, sketch, whole_numbers }
 import ./skips
 
 // Makes the listed edits by hand.

@@ -1,4 +1,4 @@
-import ./sketches { true_line, walk }
+import ./figures { true_line, walk }
 
 const start = Point { x: 5, y: -3 }
 

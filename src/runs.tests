@@ -1,5 +1,6 @@
+import ./figures { walk }
 import ./ruler { is_straight }
-import ./sketches { sketch, walk }
+import ./sketches { sketch }
 import ./strokes
 
 fn runs_of(rows: Str) -> Text {

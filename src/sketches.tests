@@ -3,7 +3,6 @@ import random
 import ./locks { Lock }
 import ./picture { Picture }
 import ./point { Point }
-import ./stairs
 
 // Reads a picture whose rows are separated by slashes or by line breaks.
 pub fn sketch(rows: Str, locks: [Lock] = []) -> Picture {
@@ -32,42 +31,6 @@ pub fn whole_numbers(line: Str) -> List<Int> {
   spaced = line.bytes.map(byte => if byte.is_digit() or byte == '-' { byte } else { u8(' ') })
   spaced.words().filter_map(word => word.to_int())
 }
-
-// Returns the path that starts at `start` and makes these moves, where 0 is east, 1 is southeast,
-// and so on around the compass.
-pub fn walk(start: Point, moves: [Int]) -> List<Point> {
-  var path: List<Point> = [start]
-  for at, move in moves { path.push(path[at].neighbors()[move % 8]) }
-  path
-}
-
-// Returns the pixels of the line y = (rise * x + phase) / run, rounded down.
-pub fn true_line(rise: Int, run: Int, phase: Int, size: Int) -> List<Point> {
-  List.filled_by(size, x => Point { x, y: (rise * x + phase) / run })
-}
-
-// Returns a stair that heads down and to the right. In "3 1 2v" it has a row of three pixels, a
-// lone pixel, and a column of two.
-pub fn stair(steps: Str) -> List<Point> {
-  var moves = List<Int>()
-  for step in steps.words() {
-    size = step.trim_suffix("v").to_int() else panic("{step} isn't a step")
-    moves.grow_by(size - 1, if step.ends_with("v") { 2 } else { 0 })
-    moves.push(1)
-  }
-
-  walk(Point { x: 0, y: 0 }, moves[..moves.size - 1])
-}
-
-// A step's flatness. The range is small, so that generated stairs are often nearly even.
-pub type Flatness = Int where -2 <= it <= 4
-
-// Writes steps as `stair` reads them.
-pub fn spelled(steps: [Int]) -> Text {
-  steps.map(step => if step < 0 { "{1 - step}v" } else { "{1 + step}" }).join(" ")
-}
-
-pub fn steps_of(path: [Point]) -> Text { spelled(stairs.flatnesses(path)) }
 
 // Draws the pixels as `sketch` reads them, with no blanks at the end of a row.
 pub fn drawing(pixels: [Point]) -> Text {

@@ -1,10 +1,11 @@
 import random
 import ./doctor { Settings }
 import ./edits { Change, Edit, Suggestion }
+import ./figures { stair, walk }
 import ./picture { Picture }
 import ./roles { Role, role }
 import ./shapes { expect_same_shape, expect_same_strokes }
-import ./sketches { doodle, drawing, sketch, sprite, stair, walk }
+import ./sketches { doodle, drawing, sketch, sprite }
 import ./strokes
 
 fn at(x: Int, y: Int) -> Point { Point { x, y } }

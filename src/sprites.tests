@@ -3,12 +3,13 @@
 import random
 import ./copies
 import ./doctor { Settings }
+import ./figures { spelled, stair }
 import ./locks { Lock }
 import ./paint
 import ./point { Point }
 import ./report { report }
 import ./shapes { expect_same_shape, expect_same_strokes, pieces }
-import ./sketches { doodle, sketch, spelled, sprite, stair, whole_numbers }
+import ./sketches { doodle, sketch, sprite, whole_numbers }
 import ./skips
 
 // The character in each cell of a picture whose rows are all as long.

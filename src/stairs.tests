@@ -1,4 +1,5 @@
-import ./sketches { sketch, stair }
+import ./figures { stair }
+import ./sketches { sketch }
 import ./strokes
 
 fn stairs_of(rows: Str) -> Text {
