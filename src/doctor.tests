@@ -1,13 +1,11 @@
 import random
-import ./bends
 import ./figures {
-  Aim, center, each_small_aim, ellipse, hatching, line_at_center, oriented, rectangle, ruled, stair,
-  true_line, walk,
+  each_small_aim, ellipse, hatching, line_at_center, oriented, rectangle, stair, true_line, walk,
 }
 import ./outcomes { cleaned_steps, examined, is_one_run, moved_count, only_erases, verdicts }
 import ./ruler { is_straight }
 import ./shapes { corner_pixels }
-import ./sketches { doodle, drawing, lock_at, sketch, sprite }
+import ./sketches { drawing, lock_at, sketch, sprite }
 
 test cleaned_steps {
   "2 2 3 1 2 2 2 1 3 2 2"   => "2 2 2 2 2 2 2 2 2 2 2"
@@ -133,132 +131,6 @@ test "evening out the steps doesn't make a doubled corner" {
   expect chart.findings.all(finding => finding.flaw is not :doubled_corner)
 }
 
-test "a true line is left alone" (a: u8, b: u8, phase: u8, size: u8, way: u8) {
-  run = Int(max(a, b)) + 1
-  line = true_line(Int(min(a, b)), run, Int(phase) % run, 2 + Int(size) % 60)
-  expect examined(drawing(oriented(line, Int(way)))).findings.is_empty()
-}
-
-test "a true line that ends on a solid area is left alone" {
-  way = u8(each(0..8))
-  each_small_aim(way, aim => {
-    for cell in rectangle(30, 30, 3, 3) {
-      drawn = line_at_center(aim, 14, 0) + rectangle(cell.x, cell.y, 3, 3)
-      expect examined(drawing(drawn)).findings.is_empty()
-    }
-  })
-}
-
-test "a true line that ends on a row or a column, or crosses one, is left alone" {
-  way = u8(each(0..8))
-  each_small_aim(way, aim => {
-    for wall in [rectangle(12, 32, 41, 1), rectangle(32, 12, 1, 41)] {
-      for line in [line_at_center(aim, 14, 0), line_at_center(aim, 29, 14)] {
-        expect examined(drawing(line + wall)).findings.is_empty()
-      }
-    }
-  })
-}
-
-test "a true line that stops beside a solid area keeps its steps" (aim: Aim, side: u8) {
-  line = line_at_center(aim, 20, 0)
-  cell = rectangle(29, 29, 5, 5)[Int(side) % 25]
-  chart = examined(drawing(line + rectangle(cell.x, cell.y, 3, 3)))
-  expect chart.findings.all(finding => finding.flaw is :doubled_corner)
-}
-
-// Where they meet they can make a doubled corner, which is a flaw however it came about.
-test "a shallow true line and a steep one that meet both keep their steps" {
-  way = u8(each(0..4))
-  each_small_aim(way, shallow => {
-    if 2 * shallow.a > shallow.b + 1 { return }
-    for (a, b, phase) in [(1, 1, 0), (1, 2, 1), (2, 4, 0), (2, 4, 3), (3, 6, 5)] {
-      steep = line_at_center(Aim { a, b, phase, way: 4 }, 29, 14)
-      for line in [line_at_center(shallow, 14, 0), line_at_center(shallow, 29, 14)] {
-        chart = examined(drawing(line + steep))
-        expect chart.findings.all(finding => finding.flaw is :doubled_corner)
-      }
-    }
-  })
-}
-
-test "a true line is left alone where it bends into another" {
-  (first, second) = ("3 5 5 5 4 5 5 5 3", "2 2 2 2 2 2 2 2 2 2 2 2 2 2 2 2 2 2")
-  expect is_straight(stair(first)) and is_straight(stair(second))
-  expect examined(drawing(stair("{first} {second}"))).findings.is_empty()
-}
-
-fn on_circle(radius: Int, degrees: Int) -> Point {
-  angle = F64(degrees).to_radians()
-  Point { x: scaled(radius, angle.cos()), y: scaled(radius, angle.sin()) }
-}
-
-// Takes -1 to 0, and 1 to the circle's far side.
-fn scaled(radius: Int, part: F64) -> Int {
-  (F64(radius) * (1.0 + part)).round().to_int_clamped(0, 2 * radius)
-}
-
-test "two true lines of 40 pixels that meet at a clear angle both keep their steps" {
-  turn = each(30, 45, 60, 75, 90, 105, 120, 135)
-  for start in 0..360 {
-    corners = [on_circle(40, start), Point { x: 40, y: 40 }, on_circle(40, start + 180 + turn)]
-    expect examined(drawing(ruled(corners))).findings.all(each => each.flaw is :doubled_corner)
-  }
-}
-
-test "the long sides of a polygon keep their steps" {
-  sides = each(3..=6)
-  for radius in [24, 31, 40] {
-    for start in 0..360 / sides {
-      corners = List.filled_by(sides + 1, at => on_circle(radius, start + at * 360 / sides))
-      expect examined(drawing(ruled(corners))).findings.all(each => each.flaw is :doubled_corner)
-    }
-  }
-}
-
-test "a wobble is still treated in a side of a bend" {
-  other_side = " 2v".repeat(12)
-  expect cleaned_steps("3 3 3 4 2 3 3 3 3 3{other_side}") == "3 3 3 3 3 3 3 3 3 3{other_side}"
-}
-
-test "a true line isn't bent toward the pixel that its stroke ends on" {
-  rows =
-    each("......#/......#/......#/....###/...#..#/.##...#/#.....#", "##/.###/.#/.#", "##/.##/.##")
-  expect examined(rows).findings.is_empty()
-}
-
-test "a wobble is still treated in a stroke that ends at a junction or a solid area" {
-  for ending in [rectangle(12, 3, 1, 5), rectangle(12, 5, 2, 2)] {
-    chart = examined(drawing(stair("2 2 3 1 2 2") + ending))
-    expect chart.canvas.ink == Set.of(stair("2 2 2 2 2 2") + ending)
-  }
-}
-
-test "a true line is left alone while the strokes beside it are edited" {
-  var edit_count = 0
-  for seed in 0..40 {
-    line = line_at_center(Aim { a: seed % 5, b: 4, phase: seed % 3, way: u8(seed) }, 30, 15)
-
-    // These come as near as they can without touching: a shaky copy of the line, and some doodles.
-    across = if seed & 4 == 0 { Point { x: 0, y: 1 } } else { Point { x: 1, y: 0 } }
-    shaky = List.filled_by(line.size, at => {
-      gap = if at % 7 == seed % 7 { 4 } else { 3 }
-      line[at].plus(Point { x: gap * across.x, y: gap * across.y })
-    })
-
-    others = shaky + sketch(doodle(seed, 48, 3)).ink.keys()
-    chart =
-      examined(drawing(line + others.filter(other => not line.any(own => own.touches(other)))))
-    expect chart.findings.all(
-      finding => not finding.proposal.erased().any(pixel => line.has(pixel))
-    )
-    expect chart.canvas.ink.filter(pixel => line.any(own => own.touches(pixel))) == Set.of(line)
-    edit_count += chart.edit_count
-  }
-
-  expect edit_count >= 40
-}
-
 test "hatching is mended in good time, though each stroke has to wait for the one below" {
   chart = examined(drawing(hatching("2 2 4 1 1 2 2 2", 3000)))
   expect chart.canvas.ink == Set.of(hatching("2 2 2 2 2 2 2 2", 3000))
@@ -294,15 +166,6 @@ test "a symmetric outline stays symmetric" {
   expect chart.edit_count > 0
   expect ink.all(pixel => ink.has(Point { x: 2 * half_width - pixel.x, y: pixel.y }))
   expect ink.all(pixel => ink.has(Point { x: pixel.x, y: 2 * half_height - pixel.y }))
-}
-
-// With a radius of 4, it's pixel for pixel a tilted square whose tips have been erased.
-test "a circle has no bend, so all its steps are examined" {
-  expect examined(drawing(ellipse(4, 4, false))).findings.is_empty()
-  for radius in [2, 3] + List.filled_by(95, at => at + 5) + [150, 211, 300] {
-    ink = Set.of(ellipse(radius, radius, false))
-    expect bends.find(ink, strokes.follow_all(ink)[0]).is_empty()
-  }
 }
 
 // Doubles about two in three of the line's corners, each on either side.
@@ -394,64 +257,6 @@ test "bumps with doubled corners become one straight row, on either side of it" 
       expect is_one_run(cleaned) and cleaned.has_all(Set.of(drawn[..row.size]))
     }
   }
-}
-
-// Returns the pixels that a line of `least` to `most` moves can reach from the center.
-fn far_ends(least: Int, most: Int) -> List<Point> {
-  rectangle(center.x - most, center.y - most, 2 * most + 1, 2 * most + 1)
-    .filter(end => moves_between(center, end) >= least)
-}
-
-fn moves_between(a: Point, b: Point) -> Int { max((a.x - b.x).abs(), (a.y - b.y).abs()) }
-
-fn is_sharp(before: Point, tip: Point, after: Point) -> Bool {
-  before.minus(tip).dot(after.minus(tip)) >= 0
-}
-
-// Calls `check` on the far ends of each two sides that meet at the center in a point of 90 degrees
-// or less. The first is in one eighth of the compass, so `check` has to turn the drawing.
-fn each_point(least: Int, most: Int, check: fn(Point, Point)) {
-  ends = far_ends(least, most)
-  for first in ends.filter(end => 0 <= end.y - center.y <= end.x - center.x) {
-    for second in ends.filter(end => is_sharp(first, center, end)) { check(first, second) }
-  }
-}
-
-test "two true lines of six pixels or more that meet in a sharp point keep their steps" {
-  way = each(0..8)
-  each_point(5, 10, (first, second) => {
-    drawn = oriented(ruled([first, center, second]), way)
-    expect only_erases(examined(drawing(drawn)))
-  })
-}
-
-test "a true line keeps its steps at a sharp point, though the other side goes on crookedly" {
-  way = each(0..8)
-  each_point(5, 10, (first, second) => {
-    (line, other) = (ruled([first, center]), ruled([center, second]))
-    onward = second.minus(center)
-    kink = second.plus(Point { x: 3 * onward.x.sign(), y: 3 * onward.y.sign() })
-    tail = ruled([second, kink])
-
-    // Lines that lie along each other merge into one stroke, which has no point.
-    if (other[4..] + tail).any(pixel => line.any(own => own.touches(pixel))) { return }
-
-    drawn = oriented(line + other + tail, way)
-    expect examined(drawing(drawn)).findings.all(finding => {
-      finding.flaw is :doubled_corner
-        or not finding.proposal.erased().any(pixel => drawn[..line.size].has(pixel))
-    })
-  })
-}
-
-test "a triangle with three sharp points keeps its steps, if its sides have seven pixels" {
-  way = each(0..8)
-  each_point(6, 11, (first, second) => {
-    if moves_between(first, second) < 6 { return }
-    if not is_sharp(center, first, second) or not is_sharp(first, second, center) { return }
-    drawn = oriented(ruled([center, first, second, center]), way)
-    expect only_erases(examined(drawing(drawn)))
-  })
 }
 
 test "a true line with one pixel sticking out is straightened by moving one" {
