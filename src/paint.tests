@@ -1,3 +1,5 @@
+import ./doctor { Settings, examine }
+import ./outcomes { verdicts }
 import ./sketches { sprite }
 
 fn at(x: Int, y: Int) -> Point { Point { x, y } }
@@ -36,4 +38,41 @@ test "the cells of one edit are judged in order" {
   drawn = sprite("hhh")
   expect may_cover_all(drawn, Set(), [at(0, 0), at(1, 0)])
   expect not may_cover_all(drawn, Set(), [at(1, 0), at(0, 0)])
+}
+
+test "a highlight isn't covered, and the next best edit is made" {
+  drawn = sprite("kk/..kkk/....wk/......kk/........kk")
+  expect verdicts(examine(drawn, Settings { max_pixels: 1 })) == "wobble spoils_paint"
+
+  chart = examine(drawn, Settings {})
+  expect verdicts(chart) == "wobble made" and not chart.canvas.ink.has(Point { x: 4, y: 2 })
+}
+
+test "a bump can't be flattened onto the whole of a highlight" {
+  expect verdicts(examine(sprite("kkkkkwwkkkkk/.....kk"), Settings {})) == "wobble spoils_paint"
+  expect verdicts(examine(sprite("......w/kkkkkwwkkkkk/.....kk"), Settings {})) == "wobble made"
+}
+
+// The steps 1 1 1 3 3v 1 1 1 become a diagonal, which passes on the other side of the g at (5,4).
+const knee = """
+  kaaaaaaaaa
+  gkaaaaaaaa
+  ggkaaaaaaa
+  gggkkkaaaa
+  ggggggkaaa
+  ggggggkaaa
+  ggggggkaaa
+  gggggggkaa
+  ggggggggka
+  gggggggggk
+  """
+
+test "a line doesn't jump over a cell that would show on its other side" {
+  rows = each(knee, knee.replace("a", "."), knee.replace("g", "."))
+  expect verdicts(examine(sprite(rows), Settings { max_pixels: 4 })) == "wobble spoils_paint"
+}
+
+test "a line may jump over a cell that's the color of its other side" {
+  rows = each(knee.replace("a", "g"), knee.replace("a", ".").replace("g", "."))
+  expect verdicts(examine(sprite(rows), Settings { max_pixels: 4 })) == "wobble made"
 }
