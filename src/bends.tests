@@ -51,7 +51,7 @@ test "two true lines of 40 pixels that meet at a clear angle both keep their ste
   turn = each(30, 45, 60, 75, 90, 105, 120, 135)
   for start in 0..360 {
     corners = [on_circle(40, start), Point { x: 40, y: 40 }, on_circle(40, start + 180 + turn)]
-    expect examined(drawing(ruled(corners))).findings.all(each => each.flaw is :doubled_corner)
+    expect only_erases(examined(drawing(ruled(corners))))
   }
 }
 
@@ -60,7 +60,7 @@ test "the long sides of a polygon keep their steps" {
   for radius in [24, 31, 40] {
     for start in 0..360 / sides {
       corners = List.filled_by(sides + 1, at => on_circle(radius, start + at * 360 / sides))
-      expect examined(drawing(ruled(corners))).findings.all(each => each.flaw is :doubled_corner)
+      expect only_erases(examined(drawing(ruled(corners))))
     }
   }
 }

@@ -1,8 +1,5 @@
 import ./shapes { expect_same_shape, expect_same_strokes }
-import ./sketches { scribble, sketch }
-import ./strokes
-
-fn at(x: Int, y: Int) -> Point { Point { x, y } }
+import ./sketches { at, scribble, sketch }
 
 // Proposes one change to the picture's first stroke that has the pixel.
 fn try_change(edit canvas: Canvas, from: Point, to: Point?) -> Refusal? {

@@ -3,6 +3,7 @@ import ./chart { Chart }
 import ./doctor { Settings, examine }
 import ./figures { stair, steps_of }
 import ./point { Point }
+import ./roles { Role, role }
 import ./ruler { is_straight }
 import ./sketches { drawing, sketch }
 import ./strokes
@@ -26,4 +27,9 @@ pub fn is_one_run(ink: Set<Point>) -> Bool {
 pub fn cleaned_steps(drawn: Str) -> Text {
   chart = examined(drawing(stair(drawn)))
   steps_of(strokes.follow_all(chart.canvas.ink)[0].pixels)
+}
+
+// Returns each pixel that no edit may move, with its role.
+pub fn landmarks(ink: Set<Point>) -> Set<(Point, Role)> {
+  Set.of(ink.map(pixel => (pixel, role(ink, pixel))).filter(each => each.1 is not :middle))
 }

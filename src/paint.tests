@@ -1,8 +1,6 @@
 import ./doctor { Settings, examine }
 import ./outcomes { verdicts }
-import ./sketches { sprite }
-
-fn at(x: Int, y: Int) -> Point { Point { x, y } }
+import ./sketches { at, sprite }
 
 fn may_cover_center(rows: Str) -> Bool { may_cover_all(sprite(rows), sprite(rows).ink, [at(1, 1)]) }
 

@@ -4,6 +4,7 @@ import random
 import ./copies
 import ./doctor { Settings }
 import ./figures { spelled, stair, walk }
+import ./outcomes { landmarks }
 import ./ruler { is_straight }
 import ./shapes { corner_pixels, expect_same_shape, expect_same_strokes }
 import ./sketches { doodle, drawing, lock_at, sketch, whole_numbers }
@@ -101,8 +102,6 @@ fn expect_rules_hold(source: Str, settings: Settings) -> Int {
     .all(stroke => not is_straight(stroke.pixels) or not named.has_any(Set.of(stroke.pixels)))
   chart.edit_count
 }
-
-fn landmarks(ink: Set<Point>) -> Set<Point> { ink.filter(pixel => role(ink, pixel) is not :middle) }
 
 test "the rules hold for any doodle" (seed: u32, settings: Settings) {
   _ = expect_rules_hold(doodle(Int(seed), 20, 3), settings)

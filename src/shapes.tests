@@ -1,5 +1,6 @@
 // A slow, plain account of a picture's shape, which shares no code with the program's own.
 import ./point { Point }
+import ./sketches { at }
 
 // Floods outward from `start` through `cells`.
 fn flood(cells: Set<Point>, start: Point, crosses_corners: Bool) -> Set<Point> {
@@ -45,8 +46,6 @@ pub fn expect_same_shape(before: Set<Point>, after: Set<Point>) {
   expect old_pieces.size == new_pieces.size and old_pieces.all(piece => new_pieces.has(piece))
   expect blank_areas(before) == blank_areas(after)
 }
-
-fn at(x: Int, y: Int) -> Point { Point { x, y } }
 
 // Returns where a pen can go next: across a side, or across a corner that it can't go around.
 fn ways_from(ink: Set<Point>, pixel: Point) -> List<Point> {

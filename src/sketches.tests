@@ -14,7 +14,9 @@ pub fn sprite(rows: Str, locks: [Lock] = []) -> Picture {
   picture.parse(rows.replace("/", "\n"), "kb", locks) catch e { panic("{e}") }
 }
 
-pub fn lock_at(x: Int, y: Int) -> Lock { Lock { corner: Point { x, y }, opposite: Point { x, y } } }
+pub fn at(x: Int, y: Int) -> Point { Point { x, y } }
+
+pub fn lock_at(x: Int, y: Int) -> Lock { Lock { corner: at(x, y), opposite: at(x, y) } }
 
 // Six rows of six pixels, which are few enough for generated ink to run into itself.
 pub fn scribble(rows: [u8; 6]) -> Picture {

@@ -1,27 +1,21 @@
 import random
 import ./doctor { Settings }
 import ./edits { Change, Edit, Suggestion }
-import ./figures { stair, walk }
+import ./figures { hatching, walk }
+import ./outcomes { landmarks, verdicts }
 import ./picture { Picture }
-import ./roles { Role, role }
 import ./shapes { expect_same_shape, expect_same_strokes }
-import ./sketches { doodle, drawing, sketch, sprite }
+import ./sketches { at, doodle, drawing, sketch, sprite }
 import ./strokes
-
-fn at(x: Int, y: Int) -> Point { Point { x, y } }
 
 fn skipping(drawn: Picture, pixels: [Point]) -> Chart {
   leave_out(doctor.examine(drawn, Settings {}), pixels)
 }
 
-fn verdicts(drawn: Picture, pixels: [Point]) -> Text {
-  skipping(drawn, pixels).findings.map(each => each.refusal?.name else "made").join(", ")
-}
-
 test "any pixel of an edit skips all of it" {
   drawn = sketch("######..######/......##")
   for pixels in [[at(6, 1), at(6, 1)], [at(7, 1), at(7, 1)], [at(6, 1), at(7, 1)]] {
-    expect verdicts(drawn, pixels) == "skipped"
+    expect verdicts(skipping(drawn, pixels)) == "wobble skipped"
     expect skipping(drawn, pixels).canvas.ink == drawn.ink
   }
 }
@@ -33,30 +27,30 @@ test "only a pixel that a suggested edit would move or erase can be skipped" {
 }
 
 test "an edit that needed a skipped one out of its way is rejected, and so on down the list" {
-  hatching = [0, 3, 6].flat_map(y => stair("2 2 4 1 1 2 2 2").map(pixel => pixel.plus(at(0, y))))
-  drawn = sketch(drawing(hatching))
-  expect verdicts(drawn, []) == "made, made, made"
-  expect verdicts(drawn, [at(7, 8)]) == "skipped, joins, joins"
-  expect verdicts(drawn, [at(7, 5)]) == "made, skipped, joins"
-  expect verdicts(drawn, [at(7, 2), at(7, 8)]) == "skipped, joins, skipped"
+  drawn = sketch(drawing(hatching("2 2 4 1 1 2 2 2", 3)))
+  expect verdicts(skipping(drawn, [])) == "wobble made, wobble made, wobble made"
+  expect verdicts(skipping(drawn, [at(7, 8)])) == "wobble skipped, wobble joins, wobble joins"
+  expect verdicts(skipping(drawn, [at(7, 5)])) == "wobble made, wobble skipped, wobble joins"
+  expect verdicts(skipping(drawn, [at(7, 2), at(7, 8)]))
+    == "wobble skipped, wobble joins, wobble skipped"
 }
 
 test "an edit that built on a skipped one in its own stroke is rejected" {
-  for (rows, pixel, expected) in [
-    ("#/.#.###/.##", at(1, 2), "skipped, reshapes"),
-    ("#/.#.##/..#..##/.......###", at(2, 2), "skipped, breaks"),
+  for (rows, pixel, flaw, reason) in [
+    ("#/.#.###/.##", at(1, 2), "doubled_corner", "reshapes"),
+    ("#/.#.##/..#..##/.......###", at(2, 2), "wobble", "breaks"),
   ] {
-    expect verdicts(sketch(rows), []) == "made, made"
-    expect verdicts(sketch(rows), [pixel]) == expected
+    expect verdicts(skipping(sketch(rows), [])) == "{flaw} made, wobble made"
+    expect verdicts(skipping(sketch(rows), [pixel])) == "{flaw} skipped, wobble {reason}"
   }
 }
 
 test "an edit beside a skipped one is made if it's still safe" {
-  for (rows, pixel, expected) in [
-    ("#.....#/.#.###.##/..#", at(6, 0), "#.....#/.#####.##"),
-    ("###/..#/...###", at(2, 0), "###/..##/....##"),
+  for (rows, pixel, flaw, expected) in [
+    ("#.....#/.#.###.##/..#", at(6, 0), "wobble", "#.....#/.#####.##"),
+    ("###/..#/...###", at(2, 0), "doubled_corner", "###/..##/....##"),
   ] {
-    expect verdicts(sketch(rows), [pixel]) == "skipped, made"
+    expect verdicts(skipping(sketch(rows), [pixel])) == "{flaw} skipped, wobble made"
     expect skipping(sketch(rows), [pixel]).canvas.ink == sketch(expected).ink
   }
 }
@@ -94,10 +88,6 @@ fn expect_rules_hold(suggested: Chart, seed: Int) -> Chart {
 test "the rules hold for any doodle, whatever is skipped" (seed: u32, settings: Settings) {
   drawn = sketch(doodle(Int(seed), 24, 3, blot_count: 3))
   _ = expect_rules_hold(doctor.examine(drawn, settings), Int(seed))
-}
-
-fn landmarks(ink: Set<Point>) -> Set<(Point, Role)> {
-  Set.of(ink.map(pixel => (pixel, role(ink, pixel))).filter(each => each.1 is not :middle))
 }
 
 // This judges each edit on the whole picture, with no path.

@@ -9,13 +9,11 @@ import ./paint
 import ./point { Point }
 import ./report { report }
 import ./shapes { expect_same_shape, expect_same_strokes, pieces }
-import ./sketches { doodle, sketch, sprite, whole_numbers }
+import ./sketches { at, doodle, sketch, sprite, whole_numbers }
 import ./skips
 
 // The character in each cell of a picture whose rows are all as long.
 type Grid = Map<Point, u8>
-
-fn at(x: Int, y: Int) -> Point { Point { x, y } }
 
 fn grid_of(text: Str) -> Grid {
   var grid = Grid()

@@ -1,5 +1,5 @@
 import ./figures { Aim, each_small_aim, line_at_center, oriented, rectangle, stair, true_line }
-import ./outcomes { examined }
+import ./outcomes { examined, only_erases }
 import ./sketches { doodle, drawing, sketch }
 
 test "a true line is left alone" (a: u8, b: u8, phase: u8, size: u8, way: u8) {
@@ -32,8 +32,7 @@ test "a true line that ends on a row or a column, or crosses one, is left alone"
 test "a true line that stops beside a solid area keeps its steps" (aim: Aim, side: u8) {
   line = line_at_center(aim, 20, 0)
   cell = rectangle(29, 29, 5, 5)[Int(side) % 25]
-  chart = examined(drawing(line + rectangle(cell.x, cell.y, 3, 3)))
-  expect chart.findings.all(finding => finding.flaw is :doubled_corner)
+  expect only_erases(examined(drawing(line + rectangle(cell.x, cell.y, 3, 3))))
 }
 
 // Where they meet they can make a doubled corner, which is a flaw however it came about.
@@ -44,8 +43,7 @@ test "a shallow true line and a steep one that meet both keep their steps" {
     for (a, b, phase) in [(1, 1, 0), (1, 2, 1), (2, 4, 0), (2, 4, 3), (3, 6, 5)] {
       steep = line_at_center(Aim { a, b, phase, way: 4 }, 29, 14)
       for line in [line_at_center(shallow, 14, 0), line_at_center(shallow, 29, 14)] {
-        chart = examined(drawing(line + steep))
-        expect chart.findings.all(finding => finding.flaw is :doubled_corner)
+        expect only_erases(examined(drawing(line + steep)))
       }
     }
   })
