@@ -1,4 +1,5 @@
 // Figures for tests to draw, each as a list of its pixels.
+import random
 import ./point { Point }
 import ./stairs
 
@@ -34,6 +35,11 @@ pub type Flatness = Int where -2 <= it <= 4
 // Writes steps as `stair` reads them.
 pub fn spelled(steps: [Int]) -> Text {
   steps.map(step => if step < 0 { "{1 - step}v" } else { "{1 + step}" }).join(" ")
+}
+
+// Returns a stair whose steps are rows and columns of up to four pixels, chosen at random.
+pub fn rough_stair(edit rng: random.Rng, step_count: Int) -> List<Point> {
+  stair(spelled(List.filled_by(step_count, _ => rng.below(7) - 3)))
 }
 
 pub fn steps_of(path: [Point]) -> Text { spelled(stairs.flatnesses(path)) }

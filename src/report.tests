@@ -3,25 +3,23 @@
 import random
 import ./copies
 import ./doctor { Settings }
-import ./figures { spelled, stair, walk }
+import ./figures { rough_stair, spelled, stair, walk }
 import ./outcomes { landmarks }
+import ./printouts { printed_changes, whole_numbers }
 import ./ruler { is_straight }
 import ./shapes { corner_pixels, expect_same_shape, expect_same_strokes }
-import ./sketches { doodle, drawing, lock_at, sketch, whole_numbers }
+import ./sketches { doodle, drawing, lock_at, sketch }
 import ./skips
 
 // Makes the listed edits by hand.
-fn replayed(drawn: Set<Point>, printed: Str) -> Set<Point> {
+fn ink_after(drawn: Set<Point>, printed: Str) -> Set<Point> {
   var ink = copy drawn
-  for line in printed.lines() {
-    if not line.starts_with("  move ") and not line.starts_with("  erase ") { continue }
-
-    numbers = whole_numbers(line)
-    from = Point { x: numbers[0], y: numbers[1] }
+  for change in printed_changes(printed) {
+    from = change.from
     expect drawn.has(from) and ink.swap_remove(from)
-    if numbers is [_, _, x, y] {
-      expect (x - from.x).abs() + (y - from.y).abs() == 1
-      expect not drawn.has(Point { x, y }) and ink.add(Point { x, y })
+    if change.to is some(to) {
+      expect (to.x - from.x).abs() + (to.y - from.y).abs() == 1
+      expect not drawn.has(to) and ink.add(to)
     }
   }
 
@@ -85,7 +83,7 @@ fn expect_rules_hold(source: Str, settings: Settings) -> Int {
   cleaned = sketch(copies.cleaned(source, chart).utf8_lossy())
 
   expect_true_runs(drawn.ink, printed)
-  expect cleaned.ink == replayed(drawn.ink, printed)
+  expect cleaned.ink == ink_after(drawn.ink, printed)
   expect marked(chart, '-') == drawn.ink.difference(cleaned.ink)
   expect marked(chart, '+') == cleaned.ink.difference(drawn.ink)
   expect cleaned.locked == drawn.locked
@@ -133,9 +131,9 @@ test "ink under a lock is treated and marked like @" (seed: u32, settings: Setti
 }
 
 // Returns a stair of ten steps of any slope, with about a quarter of its pixels locked.
-fn rough_stair(seed: Int) -> Text {
+fn partly_locked_stair(seed: Int) -> Text {
   var rng = random.new(seed)
-  rows = drawing(stair(spelled(List.filled_by(10, _ => rng.below(7) - 3)))).replace("/", "\n")
+  rows = drawing(rough_stair(edit rng, 10)).replace("/", "\n")
   rows.bytes
     .map(byte => if byte == '#' and rng.below(4) == 0 { u8('@') } else { byte })
     .utf8_lossy()
@@ -143,7 +141,7 @@ fn rough_stair(seed: Int) -> Text {
 
 test "no edit to a rough stair makes a corner" {
   for seed in 0..2000 {
-    expect_no_new_corners(doctor.examine(sketch(rough_stair(seed)), Settings {}))
+    expect_no_new_corners(doctor.examine(sketch(partly_locked_stair(seed)), Settings {}))
   }
 }
 

@@ -29,11 +29,6 @@ pub fn scribble(rows: [u8; 6]) -> Picture {
 
 pub fn listed(pixels: [Point]) -> Text { pixels.map(pixel => "{pixel}").join("") }
 
-pub fn whole_numbers(line: Str) -> List<Int> {
-  spaced = line.bytes.map(byte => if byte.is_digit() or byte == '-' { byte } else { u8(' ') })
-  spaced.words().filter_map(word => word.to_int())
-}
-
 // Draws the pixels as `sketch` reads them, with no blanks at the end of a row.
 pub fn drawing(pixels: [Point]) -> Text {
   var rows = List<List<u8>>()

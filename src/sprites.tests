@@ -3,13 +3,14 @@
 import random
 import ./copies
 import ./doctor { Settings }
-import ./figures { spelled, stair }
+import ./figures { rough_stair, spelled, stair }
 import ./locks { Lock }
 import ./paint
 import ./point { Point }
+import ./printouts { printed_changes }
 import ./report { report }
 import ./shapes { expect_same_shape, expect_same_strokes, pieces }
-import ./sketches { at, doodle, sketch, sprite, whole_numbers }
+import ./sketches { at, doodle, sketch, sprite }
 import ./skips
 
 // The character in each cell of a picture whose rows are all as long.
@@ -84,20 +85,17 @@ fn winner(votes: [u8]) -> u8 {
 }
 
 // Makes the listed changes by hand, with their colors.
-fn replayed(drawn: Grid, printed: Str) -> Grid {
+fn colors_after(drawn: Grid, printed: Str) -> Grid {
   var grid = copy drawn
-  for line in printed.lines() {
-    if not line.starts_with("  move ") and not line.starts_with("  erase ") { continue }
-
-    (change, some(left)) = line.cut_text(", leaving ") else panic("a change says what it leaves")
-    numbers = whole_numbers(change)
-    from = at(numbers[0], numbers[1])
-    if numbers is [_, _, x, y] { grid[at(x, y)] = grid[from] }
-    grid[from] = if left == "blank" { '.' } else { left[0] }
+  for change in printed_changes(printed) {
+    if change.to is some(to) { grid[to] = grid[change.from] }
+    grid[change.from] = change.color_left else panic("a change says what it leaves")
   }
 
   grid
 }
+
+fn suggested_pixels(printed: Str) -> List<Point> { printed_changes(printed).map(each => each.from) }
 
 // Returns the cleaned copy and the report.
 fn expect_rules_hold(
@@ -111,7 +109,7 @@ fn expect_rules_hold(
   printed = report(chart)
   written = copies.cleaned(source, chart).utf8_lossy()
   cleaned = grid_of(written.replace(" ", "."))
-  expect cleaned == replayed(drawn, printed)
+  expect cleaned == colors_after(drawn, printed)
 
   (before, after) = (ink_of(drawn), ink_of(cleaned))
   expect_same_shape(before, after)
@@ -154,10 +152,37 @@ fn filled_doodle(seed: Int) -> Grid {
   filled(Set.of(sketch(doodle(seed, 20, 3)).ink.map(pixel => pixel.plus(at(1, 1)))), 22, 22)
 }
 
-fn filled_stair(steps: [Int]) -> Grid {
-  path = stair(spelled(steps))
+fn filled_stair(path: [Point]) -> Grid {
   far = path[path.size - 1]
   filled(Set.of(path), far.x + 1, far.y + 1)
+}
+
+fn filled_rough_stair(seed: Int) -> Grid {
+  var rng = random.new(seed)
+  filled_stair(rough_stair(edit rng, 8))
+}
+
+// Takes a drawing of 40 by 5 cells, and puts its top along the picture's top, bottom, left or
+// right.
+fn filled_along_edge(pixels: [Point], edge: Int) -> Grid {
+  flipped = pixels.map(pixel => at(pixel.x, if edge & 1 == 0 { pixel.y } else { 4 - pixel.y }))
+  if edge < 2 { return filled(Set.of(flipped), 40, 5) }
+  filled(Set.of(flipped.map(pixel => at(pixel.y, pixel.x))), 5, 40)
+}
+
+// A row that often strays to the top of the picture. Some of its corners are doubled.
+fn shaky_row(seed: Int) -> List<Point> {
+  var rng = random.new(seed), pixels = List<Point>(), y = 1
+  for x in 0..40 {
+    if rng.below(if y == 1 { 7 } else { 2 }) == 0 {
+      if rng.below(4) == 0 { pixels.push(at(x, y)) }
+      y = if y != 1 { 1 } else if rng.below(4) == 0 { 2 } else { 0 }
+    }
+
+    pixels.push(at(x, y))
+  }
+
+  pixels
 }
 
 // Scatters highlights, shading and blanks over the fills.
@@ -217,7 +242,7 @@ test "no color leaks across a diagonal with a knee in it, however large the edit
   var printed = ""
   for code in 0..7.pow(3) {
     knee = List.filled_by(3, place => code / 7.pow(place) % 7 - 3)
-    drawn = filled_stair([0, 0, 0] + knee + [0, 0, 0])
+    drawn = filled_stair(stair(spelled([0, 0, 0] + knee + [0, 0, 0])))
     printed.add(expect_no_leak(drawn, Settings { max_pixels: 6 }))
   }
 
@@ -229,29 +254,6 @@ test "no color leaks in any doodle that runs up to the picture's edges" (
   settings: Settings,
 ) {
   _ = expect_no_leak(filled(sketch(doodle(Int(seed), 20, 3)).ink, 20, 20), settings)
-}
-
-// Takes a drawing of 40 by 5 cells, and puts its top along the picture's top, bottom, left or
-// right.
-fn filled_along_edge(pixels: [Point], edge: Int) -> Grid {
-  flipped = pixels.map(pixel => at(pixel.x, if edge & 1 == 0 { pixel.y } else { 4 - pixel.y }))
-  if edge < 2 { return filled(Set.of(flipped), 40, 5) }
-  filled(Set.of(flipped.map(pixel => at(pixel.y, pixel.x))), 5, 40)
-}
-
-// A row that often strays to the top of the picture. Some of its corners are doubled.
-fn shaky_row(seed: Int) -> List<Point> {
-  var rng = random.new(seed), pixels = List<Point>(), y = 1
-  for x in 0..40 {
-    if rng.below(if y == 1 { 7 } else { 2 }) == 0 {
-      if rng.below(4) == 0 { pixels.push(at(x, y)) }
-      y = if y != 1 { 1 } else if rng.below(4) == 0 { 2 } else { 0 }
-    }
-
-    pixels.push(at(x, y))
-  }
-
-  pixels
 }
 
 test "no color leaks around a shaky line along any edge, whichever edit is skipped" {
@@ -282,17 +284,6 @@ test "a bump leaves any edge just if one color was drawn on both sides of it" {
   }
 }
 
-fn suggested_pixels(printed: Str) -> List<Point> {
-  lines =
-    printed.lines().filter(line => line.starts_with("  move ") or line.starts_with("  erase "))
-  lines.map(whole_numbers).map(numbers => at(numbers[0], numbers[1]))
-}
-
-fn filled_rough_stair(seed: Int) -> Grid {
-  var rng = random.new(seed)
-  filled_stair(List.filled_by(8, _ => rng.below(7) - 3))
-}
-
 test "no color leaks across a rough stair, whichever edit is skipped" {
   settings = Settings { max_pixels: each(3, 6) }
   for seed in 0..150 {
@@ -318,8 +309,7 @@ test "in one even fill, a stroke gets the edits that it would by itself" (
   settings: Settings,
 ) {
   var rng = random.new(Int(seed))
-  path =
-    stair(spelled(List.filled_by(10, _ => rng.below(7) - 3))).map(pixel => pixel.plus(at(2, 2)))
+  path = rough_stair(edit rng, 10).map(pixel => pixel.plus(at(2, 2)))
   far = path[path.size - 1]
   rows = text_of(filled(Set.of(path), far.x + 3, far.y + 3))
   outline = rows.replace("g", ".").replace("k", "#").replace("b", "#")
