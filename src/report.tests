@@ -76,7 +76,7 @@ fn expect_no_repeats(chart: Chart) {
 }
 
 // Returns how many edits were made.
-fn expect_rules_hold(source: Str, settings: Settings) -> Int {
+fn expect_ink_rules(source: Str, settings: Settings) -> Int {
   drawn = sketch(source)
   chart = doctor.examine(drawn, settings)
   printed = report(chart)
@@ -101,23 +101,23 @@ fn expect_rules_hold(source: Str, settings: Settings) -> Int {
   chart.edit_count
 }
 
-test "the rules hold for any doodle" (seed: u32, settings: Settings) {
-  _ = expect_rules_hold(doodle(Int(seed), 20, 3), settings)
+test "the rules on ink hold for any doodle" (seed: u32, settings: Settings) {
+  _ = expect_ink_rules(doodle(Int(seed), 20, 3), settings)
 }
 
-test "the rules hold for doodles that need many edits" {
+test "the rules on ink hold for doodles that need many edits" {
   var edit_count = 0
   for seed in 0..20 {
-    edit_count += expect_rules_hold(doodle(seed, 32, 4), Settings {})
+    edit_count += expect_ink_rules(doodle(seed, 32, 4), Settings {})
   }
 
   expect edit_count >= 40
 }
 
-test "the rules hold for doodles whose strokes end on solid areas" {
+test "the rules on ink hold for doodles whose strokes end on solid areas" {
   var edit_count = 0
   for seed in 0..100 {
-    edit_count += expect_rules_hold(doodle(seed, 20, 3, blot_count: 8), Settings {})
+    edit_count += expect_ink_rules(doodle(seed, 20, 3, blot_count: 8), Settings {})
   }
 
   expect edit_count >= 40

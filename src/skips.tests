@@ -68,7 +68,7 @@ test "a band of paint isn't cut, once the edit that would have shortened it is s
 }
 
 // Skips about a third of the edits, each by any of its pixels.
-fn expect_rules_hold(suggested: Chart, seed: Int) -> Chart {
+fn expect_skip_rules(suggested: Chart, seed: Int) -> Chart {
   var rng = random.new(seed)
   chosen = suggested.findings.filter(each => each.refusal is none and rng.below(3) == 0)
   chart = leave_out(suggested, chosen.filter_map(each => rng.choice(each.proposal.erased())))
@@ -85,9 +85,9 @@ fn expect_rules_hold(suggested: Chart, seed: Int) -> Chart {
   chart
 }
 
-test "the rules hold for any doodle, whatever is skipped" (seed: u32, settings: Settings) {
+test "the rules on skips hold for any doodle, whatever is skipped" (seed: u32, settings: Settings) {
   drawn = sketch(doodle(Int(seed), 24, 3, blot_count: 3))
-  _ = expect_rules_hold(doctor.examine(drawn, settings), Int(seed))
+  _ = expect_skip_rules(doctor.examine(drawn, settings), Int(seed))
 }
 
 // This judges each edit on the whole picture, with no path.
@@ -98,7 +98,7 @@ test "in a shaky line, each other edit is made just if it makes no end, junction
     line = walk(at(0, 24), List.filled_by(24, _ => [0, 0, 0, 0, 1, 1, 1, 2, 7][rng.below(9)]))
     suggested = doctor.examine(sketch(drawing(line)), Settings { max_pixels: 1 + seed % 6 })
     var ink = Set.of(line)
-    for index, finding in expect_rules_hold(suggested, seed).findings {
+    for index, finding in expect_skip_rules(suggested, seed).findings {
       if finding.refusal == :skipped or suggested.findings[index].refusal is not none { continue }
 
       proposal = finding.proposal

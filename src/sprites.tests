@@ -98,7 +98,7 @@ fn colors_after(drawn: Grid, printed: Str) -> Grid {
 fn suggested_pixels(printed: Str) -> List<Point> { printed_changes(printed).map(each => each.from) }
 
 // Returns the cleaned copy and the report.
-fn expect_rules_hold(
+fn expect_color_rules(
   drawn: Grid,
   locks: [Lock],
   settings: Settings,
@@ -205,7 +205,7 @@ fn scattered_locks(seed: Int) -> List<Lock> {
 
 // Each area still has one color, apart from a cell that had no voters.
 fn expect_no_leak(drawn: Grid, settings: Settings, skipped: [Point] = []) -> Text {
-  (cleaned, printed) = expect_rules_hold(drawn, [], settings, skipped)
+  (cleaned, printed) = expect_color_rules(drawn, [], settings, skipped)
   for area in areas(cleaned) {
     colored = area.filter(cell => {
       cleaned[cell] == drawn[cell] or not votes_at(cell, drawn, cleaned).is_empty()
@@ -217,16 +217,16 @@ fn expect_no_leak(drawn: Grid, settings: Settings, skipped: [Point] = []) -> Tex
   printed
 }
 
-test "the rules hold for any shaded doodle with locks" (seed: u32, settings: Settings) {
+test "the rules on color hold for any shaded doodle with locks" (seed: u32, settings: Settings) {
   drawn = speckled(filled_doodle(Int(seed)), Int(seed))
-  _ = expect_rules_hold(drawn, scattered_locks(Int(seed)), settings)
+  _ = expect_color_rules(drawn, scattered_locks(Int(seed)), settings)
 }
 
-test "the rules hold for shaded doodles that have edits of every outcome" {
+test "the rules on color hold for shaded doodles that have edits of every outcome" {
   var printed = ""
   for seed in 0..150 {
     drawn = speckled(filled_doodle(seed), seed)
-    printed.add(expect_rules_hold(drawn, scattered_locks(seed), Settings {}).1)
+    printed.add(expect_color_rules(drawn, scattered_locks(seed), Settings {}).1)
   }
 
   for words in ["\n  move", "\n  erase", "spoil the paint", "cover a locked cell"] {
@@ -294,11 +294,11 @@ test "no color leaks across a rough stair, whichever edit is skipped" {
   }
 }
 
-test "the rules hold for a shaded stair, whichever edit is skipped" {
+test "the rules on color hold for a shaded stair, whichever edit is skipped" {
   for seed in 0..300 {
     drawn = speckled(filled_rough_stair(seed), seed)
-    for pixel in suggested_pixels(expect_rules_hold(drawn, [], Settings {}).1) {
-      expect expect_rules_hold(drawn, [], Settings {}, [pixel]).0[pixel] == drawn[pixel]
+    for pixel in suggested_pixels(expect_color_rules(drawn, [], Settings {}).1) {
+      expect expect_color_rules(drawn, [], Settings {}, [pixel]).0[pixel] == drawn[pixel]
     }
   }
 }
