@@ -1,12 +1,21 @@
 #!/usr/bin/env python3
-"""Runs the built program on 1024 by 1024 pictures, and checks each cleaned copy against the report."""
+"""Runs the built program on 1024 by 1024 pictures, and checks each cleaned copy against the report.
+
+Ink is a set of (x, y), and an image is a list of rows, each a list of characters.
+"""
 import os
 import random
 import re
 import subprocess
+from collections import namedtuple
 
 SIZE = 1024
-random.seed(1)
+
+# `to` is None if the pixel is erased, and `left` is None if the report doesn't say what it leaves.
+Change = namedtuple("Change", "pixel to left")
+
+# `edits` has a tuple of changes for each edit that wasn't rejected.
+Outcome = namedtuple("Outcome", "report edits copy")
 
 
 def noise():
@@ -40,6 +49,44 @@ def uneven_hatching():
     return {(3 * at + x, top + y) for top in tops for at in strokes for y, x in enumerate(columns) if y >= at % 2}
 
 
+def plain(ink):
+    return [["#" if (x, y) in ink else "." for x in range(SIZE)] for y in range(SIZE)]
+
+
+def shaded(ink):
+    """Two shades of ink, on bands of paint with scattered highlights and blanks."""
+    def color(x, y):
+        if (x, y) in ink:
+            return "kb"[x // 5 % 2]
+        return random.choice("w.") if random.random() < 0.1 else "gh#"[y // 3 % 3]
+
+    return [[color(x, y) for x in range(SIZE)] for y in range(SIZE)]
+
+
+def as_text(image):
+    return "".join("".join(row) + "\n" for row in image)
+
+
+def read_change(line):
+    pattern = r"  (?:move|erase) \((\d+),(\d+)\)(?: to \((\d+),(\d+)\))?(?:, leaving (\S+))?"
+    x, y, new_x, new_y, left = re.fullmatch(pattern, line).groups()
+    to = (int(new_x), int(new_y)) if new_x else None
+    return Change((int(x), int(y)), to, "." if left == "blank" else left)
+
+
+def run(image, *options, seconds=60):
+    with open("in", "w") as file:
+        file.write(as_text(image))
+    command = [os.environ["PROGRAM"], "in", "-o", "clean", *options]
+    report = subprocess.check_output(command, text=True, timeout=seconds)
+
+    blocks = re.findall(r"(?:^  (?:move|erase) .*\n)+", report, re.M)
+    edits = [tuple(map(read_change, block.splitlines())) for block in blocks]
+    assert len(edits) > 1000, f"{len(edits)} edits are too few to show much"
+    with open("clean") as file:
+        return Outcome(report, edits, file.read())
+
+
 def piece_count(ink):
     left, count = set(ink), 0
     while left:
@@ -53,93 +100,57 @@ def piece_count(ink):
     return count
 
 
-def as_text(ink):
-    rows = ("".join("#" if (x, y) in ink else "." for x in range(SIZE)) for y in range(SIZE))
-    return "\n".join(rows) + "\n"
-
-
-for drawn in (noise(), shaky_lines(), hatching()):
-    with open("in", "w") as file:
-        file.write(as_text(drawn))
-    command = [os.environ["PROGRAM"], "in", "-o", "clean"]
-    report = subprocess.check_output(command, text=True, timeout=60)
-
-    edits = re.findall(r"^  (?:move|erase) \((\d+),(\d+)\)(?: to \((\d+),(\d+)\))?$", report, re.M)
-    assert len(edits) > 1000, len(edits)
+def expect_clean_copy(drawn, outcome):
+    """The copy of a picture in one ink has just the listed changes, and as many pieces."""
     cleaned = set(drawn)
-    for x, y, new_x, new_y in edits:
-        cleaned.remove((int(x), int(y)))
-        if new_x:
-            cleaned.add((int(new_x), int(new_y)))
+    for edit in outcome.edits:
+        for pixel, to, left in edit:
+            assert left is None, "a color is named without --ink"
+            cleaned.remove(pixel)
+            if to:
+                cleaned.add(to)
 
-    with open("clean") as file:
-        assert file.read() == as_text(cleaned), "the copy isn't what the report lists"
+    assert outcome.copy == as_text(plain(cleaned)), "the copy isn't what the report lists"
     assert piece_count(cleaned) == piece_count(drawn), "a stroke was broken or joined"
 
 
-def shaded(ink):
-    """Two shades of ink, on bands of paint with scattered highlights and blanks."""
-    def color(x, y):
-        if (x, y) in ink:
-            return "kb"[x // 5 % 2]
-        return random.choice("w.") if random.random() < 0.1 else "gh#"[y // 3 % 3]
-
-    return [[color(x, y) for x in range(SIZE)] for y in range(SIZE)]
+def test_one_ink():
+    for drawn in (noise(), shaky_lines(), hatching()):
+        expect_clean_copy(drawn, run(plain(drawn)))
 
 
-def rows_as_text(rows):
-    return "".join("".join(row) + "\n" for row in rows)
+def test_colors_with_a_lock():
+    image = shaded(shaky_lines())
+    outcome = run(image, "--ink", "kb", "--lock", "1023,255,0,0")
+    assert "spoil the paint" in outcome.report and "cover a locked cell" in outcome.report
+    assert outcome.copy.startswith(as_text(image[:256])), "a locked cell changed"
+
+    for edit in outcome.edits:
+        for (x, y), to, left in edit:
+            if to:
+                image[to[1]][to[0]] = image[y][x]
+            image[y][x] = left
+    assert outcome.copy == as_text(image), "the colored copy isn't what the report lists"
 
 
-rows = shaded(shaky_lines())
-with open("in", "w") as file:
-    file.write(rows_as_text(rows))
-command = [os.environ["PROGRAM"], "in", "-o", "clean", "--ink", "kb", "--lock", "1023,255,0,0"]
-report = subprocess.check_output(command, text=True, timeout=60)
-assert "spoil the paint" in report and "cover a locked cell" in report
-
-pattern = r"^  (?:move|erase) \((\d+),(\d+)\)(?: to \((\d+),(\d+)\))?, leaving (\S+)$"
-edits = re.findall(pattern, report, re.M)
-assert len(edits) > 1000, len(edits)
-locked = rows_as_text(rows[:256])
-for x, y, new_x, new_y, left in edits:
-    if new_x:
-        rows[int(new_y)][int(new_x)] = rows[int(y)][int(x)]
-    rows[int(y)][int(x)] = "." if left == "blank" else left
-
-with open("clean") as file:
-    copy = file.read()
-assert copy == rows_as_text(rows), "the colored copy isn't what the report lists"
-assert copy.startswith(locked), "a locked cell changed"
+def test_skips():
+    for drawn in (shaky_lines(), hatching()):
+        image = plain(drawn)
+        suggested = run(image).edits
+        skipped = suggested[100::101]
+        outcome = run(image, *("--skip=%d,%d" % edit[-1].pixel for edit in skipped))
+        allowed = set(suggested) - set(skipped)
+        assert set(outcome.edits) <= allowed, "an edit was skipped, or wasn't suggested"
+        expect_clean_copy(drawn, outcome)
 
 
-def edits_made(*options, seconds=60):
-    """Returns the changes of each edit that's suggested, as (from, to) or (from,)."""
-    command = [os.environ["PROGRAM"], "in", "-o", "clean", *options]
-    report = subprocess.check_output(command, text=True, timeout=seconds)
-
-    def cells(line):
-        return tuple((int(x), int(y)) for x, y in re.findall(r"\((\d+),(\d+)\)", line))
-
-    blocks = re.findall(r"(?:^  (?:move|erase) .*\n)+", report, re.M)
-    return [tuple(map(cells, block.splitlines())) for block in blocks]
+def test_uneven_hatching_in_good_time():
+    outcome = run(plain(uneven_hatching()), seconds=30)
+    assert len(outcome.edits) == 13143, "a stroke of the hatching wasn't mended"
 
 
-for drawn in (shaky_lines(), hatching()):
-    with open("in", "w") as file:
-        file.write(as_text(drawn))
-    suggested = edits_made()
-    skipped = suggested[100::101]
-    made = edits_made(*("--skip=%d,%d" % edit[-1][0] for edit in skipped))
-    assert len(made) > 1000, len(made)
-    assert set(made) <= set(suggested) - set(skipped), "an edit was skipped, or wasn't suggested"
-
-    changes = [change for edit in made for change in edit]
-    cleaned = drawn - {change[0] for change in changes} | {to for change in changes for to in change[1:]}
-    with open("clean") as file:
-        assert file.read() == as_text(cleaned), "with skips, the copy isn't what the report lists"
-    assert piece_count(cleaned) == piece_count(drawn), "a skip left a stroke broken or joined"
-
-with open("in", "w") as file:
-    file.write(as_text(uneven_hatching()))
-assert len(edits_made(seconds=30)) == 13143, "a stroke of the hatching wasn't mended"
+random.seed(1)
+test_one_ink()
+test_colors_with_a_lock()
+test_skips()
+test_uneven_hatching_in_good_time()
