@@ -33,7 +33,7 @@ pub fn treat(edit chart: Chart, stroke: Stroke, max_pixels: Int) {
 
   for proposal in bumps.sorted_by(each => -each.runs_saved).flat_map(each => each.proposals) {
     if not proposal.path.all(pixel => chart.canvas.ink.has(pixel)) { continue }
-    _ = chart.treat(1, _ => [Suggestion { flaw: :wobble, proposal }])
+    _ = chart.offer(Suggestion { flaw: :wobble, proposal })
   }
 }
 

@@ -7,6 +7,8 @@ import ./point { Point, are_close }
 // The edit was made unless there's a refusal.
 pub data Finding { flaw: Flaw, proposal: Edit, refusal: Refusal? }
 
+type Rejection = Finding where it.refusal is not none
+
 pub type Chart {
   pub readonly canvas: Canvas,
   pub readonly findings: List<Finding> = [],
@@ -65,36 +67,56 @@ pub fn Chart.changes(self) -> List<Change> {
   @findings.filter(each => each.refusal is none).flat_map(each => each.proposal.changes)
 }
 
-// Treats one flaw with the smallest edit that the canvas accepts, and returns that edit. If it
-// refuses them all, the smallest is recorded as rejected. `of_size` lists the edits, best first.
-pub fn Chart.treat(edit self, max_pixels: Int, of_size: fn(Int) -> List<Suggestion>) -> Edit? {
+// Makes the edit and returns true, unless the canvas refuses it. Then it's listed as rejected.
+pub fn Chart.offer(edit self, suggestion: Suggestion) -> Bool {
   claim identical(@canvas.drawn, old @canvas.drawn)
 
-  var rejected: Finding? = none
+  rejected = @attempt(suggestion) else return true
+  @reject_once(rejected)
+  false
+}
+
+// Treats one flaw with the smallest edit that the canvas accepts, and returns that edit. If it
+// refuses them all, the smallest is listed as rejected. `of_size` lists the edits, best first.
+pub fn Chart.offer_smallest(
+  edit self,
+  max_pixels: Int,
+  of_size: fn(Int) -> List<Suggestion>,
+) -> Edit? {
+  claim identical(@canvas.drawn, old @canvas.drawn)
+
+  var smallest: Rejection? = none
   for size in 1..=max_pixels {
-    for each in of_size(size) {
-      spec before = @canvas.ink
-
-      // allow(slow-guard): a proposal covers only a few steps of a stroke.
-      refusal = @canvas.apply(each.proposal)
-      finding = Finding { flaw: each.flaw, proposal: each.proposal, refusal }
-      if refusal is none {
-        proof stay_separate(@findings, before, finding)
-        @findings.push(finding)
-        @edit_count += 1
-        return each.proposal
-      }
-
-      if rejected is none { rejected = finding }
+    for suggestion in of_size(size) {
+      rejected = @attempt(suggestion) else return suggestion.proposal
+      if smallest is none { smallest = rejected }
     }
   }
 
-  // One flaw can show in two places, which then both ask for the same edit.
-  if rejected is some(finding) and @rejections.add(finding.proposal.changes) {
-    @findings.push(finding)
-  }
-
+  if smallest is some(rejected) { @reject_once(rejected) }
   none
+}
+
+// Makes the edit and lists it, or else changes nothing and returns its rejection.
+fn Chart.attempt(edit self, suggestion: Suggestion) -> Rejection? {
+  claim identical(@canvas.drawn, old @canvas.drawn)
+
+  spec before = @canvas.ink
+
+  // allow(slow-guard): a proposal covers only a few steps of a stroke.
+  refusal = @canvas.apply(suggestion.proposal)
+  finding = Finding { flaw: suggestion.flaw, proposal: suggestion.proposal, refusal }
+  if refusal is not none { return finding }
+
+  proof stay_separate(@findings, before, finding)
+  @findings.push(finding)
+  @edit_count += 1
+  none
+}
+
+// One flaw can show in two places, which then both ask for the same edit.
+fn Chart.reject_once(edit self, take rejected: Rejection) {
+  if @rejections.add(rejected.proposal.changes) { @findings.push(rejected) }
 }
 
 pub fn Chart.forget_rejections(edit self) {

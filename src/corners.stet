@@ -42,7 +42,7 @@ pub fn treat(edit chart: Chart, stroke: Stroke, cuts_square_corners: Bool, max_p
     if not bend.all(pixel => chart.canvas.ink.has(pixel)) { continue }
 
     proposal = Edit { path: copy bend, changes: [Change { from: corner.pixel, to: none }] }
-    _ = chart.treat(1, _ => [Suggestion { flaw: :doubled_corner, proposal }])
+    _ = chart.offer(Suggestion { flaw: :doubled_corner, proposal })
   }
 }
 

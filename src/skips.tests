@@ -61,7 +61,7 @@ test "a band of paint isn't cut, once the edit that would have shortened it is s
   for x in [4, 3] {
     path = strokes.follow_all(suggested.canvas.ink)[0].pixels
     proposal = Edit { path, changes: [Change { from: at(x, 0), to: at(x, 1) }] }
-    expect suggested.treat(1, _ => [Suggestion { flaw: :wobble, proposal }]) is not none
+    expect suggested.offer(Suggestion { flaw: :wobble, proposal })
   }
 
   expect leave_out(suggested, [at(4, 0)]).findings[1].refusal == :spoils_paint

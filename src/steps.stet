@@ -50,7 +50,7 @@ fn treat_stair(edit chart: Chart, drawn: [Point], head: Int, tail: Int, max_pixe
   while seams.get(index) is some(seam) {
     free = stairs.Span { first: head, last: stair.size - 1 - tail }
     suspects = intent.suspects(stair, seam)
-    outcome = chart.treat(max_pixels, size => {
+    outcome = chart.offer_smallest(max_pixels, size => {
       mends.closing(stair, free, seam, size).filter(each => suspects.has(each.flaw))
     })
 
