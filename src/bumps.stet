@@ -17,7 +17,8 @@ const context_pixels = 32
 // The proposals are for any smaller bump beside it that would do as well, and then for this one.
 data Bump { proposals: List<Edit>, runs_saved: Int }
 
-pub fn treat(edit chart: Chart, stroke: Stroke, max_pixels: Int) {
+// Returns true if it flattened any bump.
+pub fn treat(edit chart: Chart, stroke: Stroke, max_pixels: Int) -> Bool {
   (path, own) = stroke.unrolled()
   var bumps = List<Bump>()
   for first in own.first..=own.last {
@@ -31,10 +32,13 @@ pub fn treat(edit chart: Chart, stroke: Stroke, max_pixels: Int) {
     bumps.push(Bump { proposals: rivals + [proposal], runs_saved })
   }
 
+  var is_edited = false
   for proposal in bumps.sorted_by(each => -each.runs_saved).flat_map(each => each.proposals) {
     if not proposal.path.all(pixel => chart.canvas.ink.has(pixel)) { continue }
-    _ = chart.offer(Suggestion { flaw: :wobble, proposal })
+    if chart.offer(Suggestion { flaw: :wobble, proposal }) { is_edited = true }
   }
+
+  is_edited
 }
 
 // Returns the edits for the narrower bumps next to this one, smallest first. This one shows that

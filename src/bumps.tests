@@ -5,7 +5,7 @@ import ./sketches { drawing, lock_at, sketch }
 
 fn cleaned(rows: Str) -> Text {
   var chart = Chart(sketch(rows))
-  for stroke in strokes.follow_all(chart.canvas.ink) { treat(edit chart, stroke, 3) }
+  for stroke in strokes.follow_all(chart.canvas.ink) { _ = treat(edit chart, stroke, 3) }
   drawing(chart.canvas.ink.keys())
 }
 

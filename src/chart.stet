@@ -12,7 +12,6 @@ type Rejection = Finding where it.refusal is not none
 pub type Chart {
   pub readonly canvas: Canvas,
   pub readonly findings: List<Finding> = [],
-  pub readonly edit_count: Int = 0,
   rejections: Set<List<Change>> = Set(),  // the changes of each rejected finding
 }
   // The listed changes, all together, turn the drawing into the cleaned picture.
@@ -110,7 +109,6 @@ fn Chart.attempt(edit self, suggestion: Suggestion) -> Rejection? {
 
   proof stay_separate(@findings, before, finding)
   @findings.push(finding)
-  @edit_count += 1
   none
 }
 
@@ -134,7 +132,6 @@ pub fn Chart.retry(edit self, finding: Finding) {
 
   refusal = @canvas.reapply(finding.proposal)
   @findings.push(Finding { ..finding, refusal })
-  if refusal is none { @edit_count += 1 }
 }
 
 // Lists an edit from another chart without making it.

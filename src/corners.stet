@@ -23,27 +23,36 @@ data Corner { at: Int, pixel: Point, is_clockwise: Bool }
 // Corners that follow one another turn left and right by turns. Erasing either half cures them all.
 type Chain = List<Corner> where it.size > 0
 
-pub fn treat(edit chart: Chart, stroke: Stroke, cuts_square_corners: Bool, max_pixels: Int) {
+// Returns true if it erased any corner.
+pub fn treat(
+  edit chart: Chart,
+  stroke: Stroke,
+  cuts_square_corners: Bool,
+  max_pixels: Int,
+) -> Bool {
   (path, own) = stroke.unrolled()
   corners = find(path).filter(corner => {
     cuts_square_corners or not is_square(chart.canvas.drawn.ink, corner.pixel)
   })
 
   chains = chained(corners).filter(chain => own.first <= chain[0].at <= own.last)
-  if chains.is_empty() { return }
+  if chains.is_empty() { return false }
 
   var halves = choose(path, chains)
   narrow_bumps(edit halves, path, chains, max_pixels)
   chosen = straightening(chart.canvas.drawn, path, corners, halves) else halves
 
   // If the canvas refuses a chosen corner, the one beside it gets its turn.
+  var is_edited = false
   for corner in chains.flat_map(chain => chain).sorted_by(each => not chosen.has(each.pixel)) {
     bend = path[corner.at - 1..=corner.at + 1]
     if not bend.all(pixel => chart.canvas.ink.has(pixel)) { continue }
 
     proposal = Edit { path: copy bend, changes: [Change { from: corner.pixel, to: none }] }
-    _ = chart.offer(Suggestion { flaw: :doubled_corner, proposal })
+    if chart.offer(Suggestion { flaw: :doubled_corner, proposal }) { is_edited = true }
   }
+
+  is_edited
 }
 
 fn find(path: [Point]) -> List<Corner> {

@@ -7,7 +7,7 @@ import ./sketches { drawing, lock_at, sketch }
 
 fn treated(rows: Str) -> Chart {
   var chart = Chart(sketch(rows))
-  for stroke in strokes.follow_all(chart.canvas.ink) { treat(edit chart, stroke, false, 3) }
+  for stroke in strokes.follow_all(chart.canvas.ink) { _ = treat(edit chart, stroke, false, 3) }
   chart
 }
 

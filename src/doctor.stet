@@ -1,76 +1,82 @@
 // Examines a whole picture.
 import ./bumps
-import ./chart { Chart }
+import ./chart { Chart, Finding }
 import ./corners
 import ./picture { Picture }
-import ./point { Point }
 import ./steps
 import ./straights
 import ./strokes { Stroke }
+import ./turns { Turns }
 
 // The search grows quickly with the size of an edit, and a larger one would hardly be local.
 pub type EditSize = Int where 1 <= it <= 6
 
 pub data Settings { max_pixels: EditSize = 3, cuts_square_corners: Bool = false }
 
-// One edit can make room for another, so this goes over the picture until a round changes nothing.
-// That has to happen, since each edit uses up a drawn pixel. The rejections are that last round's.
+// One edit can make room for another, so this goes over the picture until a plain round changes
+// nothing. That has to happen, since each edit uses up a drawn pixel. The rejections are that last
+// round's, so they're all true of the cleaned picture.
 pub fn examine(take drawn: Picture, settings: Settings) -> Chart {
   // So the claims of Chart and Canvas are about this picture.
   claim identical(result.canvas.drawn, old drawn)
 
-  var chart = Chart(drawn), is_upward = false
-  loop {
-    chart.forget_rejections()
-    edit_count = chart.edit_count
-    round = strokes.follow_all(chart.canvas.ink)
-    if is_upward {
-      treat_in_turn(edit chart, round.reversed(), settings)
-    } else {
-      for stroke in round { treat(edit chart, stroke, settings) }
-    }
-
-    if chart.edit_count == edit_count and not is_upward { return chart }
-
-    // In close hatching, each stroke may be waiting for the next to get out of its way. A plain
-    // round would free only a few of them.
-    is_upward = not is_upward and chart.findings.any(each => each.refusal == :joins)
+  var chart = Chart(drawn)
+  while plain_round(edit chart, settings) {
+    if chart.findings.any(had_no_room) { crowded_round(edit chart, settings) }
   }
+
+  chart
 }
 
-// Treats each stroke, and comes back to one that had no room as soon as the ink in its way moves.
-fn treat_in_turn(edit chart: Chart, round: [Stroke], settings: Settings) {
-  var turns = List.filled_by(round.size, at => at), done = 0
-  var wanted = Map<Point, Int>()  // the stroke that couldn't move to this cell
-  var waiting = Set<Int>()
-  while turns.get(done) is some(at) {
-    done += 1
-    (edit_count, finding_count) = (chart.edit_count, chart.findings.size)
-    treat(edit chart, round[at], settings)
+fn had_no_room(finding: Finding) -> Bool { finding.refusal == :joins }
+
+// Treats each stroke once, in reading order. Returns true if it made any edit.
+fn plain_round(edit chart: Chart, settings: Settings) -> Bool {
+  chart.forget_rejections()
+  var is_edited = false
+  for stroke in strokes.follow_all(chart.canvas.ink) {
+    if treat(edit chart, stroke, settings) { is_edited = true }
+  }
+
+  is_edited
+}
+
+// In close hatching, each stroke may be waiting for the next to get out of its way, and a plain
+// round frees only a few of them. This one comes back to a stroke as soon as the ink in its way
+// moves.
+fn crowded_round(edit chart: Chart, settings: Settings) {
+  chart.forget_rejections()
+
+  // In the plain round, each stroke already had whatever room the earlier ones made. So one that's
+  // still stuck is mostly waiting for a later one, and going backward saves it a wasted turn. This
+  // also sets the order of these edits in the report.
+  round = strokes.follow_all(chart.canvas.ink).reversed()
+  var turns = Turns(round.size)
+  while turns.next() is some(at) {
+    first_new = chart.findings.size
+    is_edited = treat(edit chart, round[at], settings)
 
     // A stroke that's been edited has to be followed again, in the next round.
-    if chart.edit_count == edit_count { waiting.add(at) }
-    for finding in chart.findings[finding_count..] {
-      if finding.refusal == :joins {
-        for cell in finding.proposal.added() { wanted[cell] = at }
-      } else if finding.refusal is none {
-        for cell in finding.proposal.erased().flat_map(pixel => pixel.neighbors().list()) {
-          if wanted.get(cell) is some(other) and waiting.swap_remove(other) { turns.push(other) }
-        }
-      }
-    }
+    if not is_edited { turns.wait(at) }
+    for finding in chart.findings[first_new..] { note_room(edit turns, at, finding) }
   }
 }
 
-// A stroke's steps mean little until its corners and bumps are gone, so after an edit to those it's
-// followed again in the next round.
-fn treat(edit chart: Chart, stroke: Stroke, settings: Settings) {
-  if straights.is_true_line(chart.canvas.drawn.ink, stroke) { return }
+// Tells `turns` of the room that one of this stroke's edits made, or lacked.
+fn note_room(edit turns: Turns, stroke: Int, finding: Finding) {
+  if finding.refusal is none { turns.make_room(finding.proposal.erased()) }
+  if had_no_room(finding) { turns.want(stroke, finding.proposal.added()) }
+}
 
-  edit_count = chart.edit_count
-  corners.treat(edit chart, stroke, settings.cuts_square_corners, settings.max_pixels)
-  if straights.has_even_steps(chart.canvas.drawn.ink, stroke.pixels) { return }
+// Returns true if it made any edit. It stops after the first kind of flaw that it can mend, since a
+// stroke's steps mean little until its corners and bumps are gone. The next round follows it again.
+fn treat(edit chart: Chart, stroke: Stroke, settings: Settings) -> Bool {
+  if straights.is_true_line(chart.canvas.drawn.ink, stroke) { return false }
+  if corners.treat(edit chart, stroke, settings.cuts_square_corners, settings.max_pixels) {
+    return true
+  }
 
-  if chart.edit_count == edit_count { bumps.treat(edit chart, stroke, settings.max_pixels) }
-  if chart.edit_count == edit_count { steps.treat(edit chart, stroke, settings.max_pixels) }
+  if straights.has_even_steps(chart.canvas.drawn.ink, stroke.pixels) { return false }
+  bumps.treat(edit chart, stroke, settings.max_pixels)
+    or steps.treat(edit chart, stroke, settings.max_pixels)
 }

@@ -1,7 +1,8 @@
 // The doctor's rounds over a whole picture. Each kind of flaw is tested beside its own module.
 import random
 import ./figures { ellipse, hatching, oriented, stair }
-import ./outcomes { examined }
+import ./outcomes { edits_made, examined }
+import ./point { Point }
 import ./ruler { is_straight }
 import ./sketches { drawing, sketch }
 
@@ -43,7 +44,7 @@ test "a symmetric outline stays symmetric" {
   (half_width, half_height, is_heavy) = each((25, 25, false), (26, 16, false), (20, 10, true))
   chart = examined(drawing(ellipse(half_width, half_height, is_heavy)))
   ink = chart.canvas.ink
-  expect chart.edit_count > 0
+  expect edits_made(chart) > 0
   expect ink.all(pixel => ink.has(Point { x: 2 * half_width - pixel.x, y: pixel.y }))
   expect ink.all(pixel => ink.has(Point { x: pixel.x, y: 2 * half_height - pixel.y }))
 }

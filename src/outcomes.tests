@@ -18,6 +18,8 @@ pub fn only_erases(chart: Chart) -> Bool {
   chart.findings.all(each => each.flaw is :doubled_corner)
 }
 
+pub fn edits_made(chart: Chart) -> Int { chart.findings.count(each => each.refusal is none) }
+
 pub fn moved_count(chart: Chart) -> Int { chart.changes().count(change => change.to is not none) }
 
 pub fn is_one_run(ink: Set<Point>) -> Bool {

@@ -4,7 +4,7 @@ import random
 import ./copies
 import ./doctor { Settings }
 import ./figures { rough_stair, spelled, stair, walk }
-import ./outcomes { landmarks }
+import ./outcomes { edits_made, landmarks }
 import ./printouts { printed_changes, whole_numbers }
 import ./ruler { is_straight }
 import ./shapes { corner_pixels, expect_same_shape, expect_same_strokes }
@@ -98,7 +98,7 @@ fn expect_ink_rules(source: Str, settings: Settings) -> Int {
   named = Set.of(chart.findings.flat_map(each => each.proposal.erased()))
   expect strokes.follow_all(drawn.ink)
     .all(stroke => not is_straight(stroke.pixels) or not named.has_any(Set.of(stroke.pixels)))
-  chart.edit_count
+  edits_made(chart)
 }
 
 test "the rules on ink hold for any doodle" (seed: u32, settings: Settings) {

@@ -11,11 +11,13 @@ import ./stairs
 import ./straights
 import ./strokes { Stroke }
 
-pub fn treat(edit chart: Chart, stroke: Stroke, max_pixels: Int) {
+// Returns true if it made any edit.
+pub fn treat(edit chart: Chart, stroke: Stroke, max_pixels: Int) -> Bool {
   // A ring starts with its top step, which its last stair also needs.
   overlap = if stroke.is_ring { step_sizes(stroke.pixels)[0] } else { 1 }
   path = stroke.pixels + stroke.pixels[1..overlap]
   side_ends = bends.find(chart.canvas.ink, stroke)
+  var is_edited = false
   for span in stairs.split(path).flat_map(whole => bends.cut(path, whole, side_ends)) {
     stair = path[span.first..=span.last]
 
@@ -30,12 +32,16 @@ pub fn treat(edit chart: Chart, stroke: Stroke, max_pixels: Int) {
 
     // The steps decide which end to start from, so that mirror images are treated alike.
     steps = stairs.flatnesses(stair)
-    if steps >= steps.reversed() {
+    is_mended = if steps >= steps.reversed() {
       treat_stair(edit chart, stair, head, tail, max_pixels)
     } else {
       treat_stair(edit chart, stair.reversed(), tail, head, max_pixels)
     }
+
+    if is_mended { is_edited = true }
   }
+
+  is_edited
 }
 
 // Returns how many pixels stay put at one end of a stair. If the stroke carries on from there, it's
@@ -45,8 +51,9 @@ fn held_pixels(step_size: Int, carries_on: Bool) -> Int {
   if not carries_on { 1 } else if step_size <= 2 { 2 } else { 3 }
 }
 
-fn treat_stair(edit chart: Chart, drawn: [Point], head: Int, tail: Int, max_pixels: Int) {
-  var stair = copy drawn, seams = parts.seams(stair), index = 0
+// Returns true if it made any edit.
+fn treat_stair(edit chart: Chart, drawn: [Point], head: Int, tail: Int, max_pixels: Int) -> Bool {
+  var stair = copy drawn, seams = parts.seams(stair), index = 0, is_edited = false
   while seams.get(index) is some(seam) {
     free = stairs.Span { first: head, last: stair.size - 1 - tail }
     suspects = intent.suspects(stair, seam)
@@ -57,8 +64,11 @@ fn treat_stair(edit chart: Chart, drawn: [Point], head: Int, tail: Int, max_pixe
     if outcome is some(made) {
       stair = changed(stair, made.changes)
       seams = parts.seams(stair)
+      is_edited = true
     } else {
       index += 1
     }
   }
+
+  is_edited
 }

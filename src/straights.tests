@@ -1,5 +1,5 @@
 import ./figures { Aim, each_small_aim, line_at_center, oriented, rectangle, stair, true_line }
-import ./outcomes { examined, only_erases }
+import ./outcomes { edits_made, examined, only_erases }
 import ./sketches { doodle, drawing, sketch }
 
 test "a true line is left alone" (a: u8, b: u8, phase: u8, size: u8, way: u8) {
@@ -81,7 +81,7 @@ test "a true line is left alone while the strokes beside it are edited" {
       finding => not finding.proposal.erased().any(pixel => line.has(pixel))
     )
     expect chart.canvas.ink.filter(pixel => line.any(own => own.touches(pixel))) == Set.of(line)
-    edit_count += chart.edit_count
+    edit_count += edits_made(chart)
   }
 
   expect edit_count >= 40
