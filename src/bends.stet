@@ -4,7 +4,7 @@
 import ./point { Point }
 import ./ruler { lines_along }
 import ./stairs { Span }
-import ./straights { is_shared }
+import ./straights { counted_span }
 import ./strokes { Stroke }
 
 // A curve is made of straight pieces too, but the longer they are, the less it turns between them.
@@ -30,17 +30,16 @@ pub fn find(ink: Set<Point>, stroke: Stroke) -> Set<Point> {
   // at a turn too, or at the stroke's end.
   (after_turns, before_turns) =
     (Set.of(turns.map(each => each.after)), Set.of(turns.map(each => each.before)))
-  first = if is_shared(ink, path[0]) { 1 } else { 0 }
-  last = path.size - if is_shared(ink, path[path.size - 1]) { 2 } else { 1 }
+  counted = counted_span(ink, path)
 
   var ends = Set<Point>()
   for turn in turns {
     if turn.tip.last < own.first or turn.tip.first > own.last { continue }
-    if turn.is_bend(path) or after_turns.has(turn.before) or turn.before.first <= first {
+    if turn.is_bend(path) or after_turns.has(turn.before) or turn.before.first <= counted.first {
       ends.add(path[turn.tip.first])
     }
 
-    if turn.is_bend(path) or before_turns.has(turn.after) or turn.after.last >= last {
+    if turn.is_bend(path) or before_turns.has(turn.after) or turn.after.last >= counted.last {
       ends.add(path[turn.tip.last])
     }
   }

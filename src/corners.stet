@@ -11,8 +11,8 @@ import ./picture { Picture }
 import ./point { Point }
 import ./roles { links, role }
 import ./ruler { is_straight }
-import ./stairs
-import ./straights { has_even_steps, is_shared }
+import ./stairs { Span }
+import ./straights { counted_span, has_even_steps }
 import ./strokes { Stroke }
 
 // A choice between two corners is judged on this many pixels of the stroke on each side.
@@ -119,10 +119,10 @@ fn straightening(
   spare = Set.of(corners.map(corner => corner.pixel).filter(pixel => not drawn.is_locked(pixel)))
   var choices = List<Set<Point>>()
   if spare.has_all(preferred) { choices.push(preferred) }
-  for first in 0..=loose_pixels(drawn.ink, path[0], path[1], spare) {
-    for cut in 0..=loose_pixels(drawn.ink, path[path.size - 1], path[path.size - 2], spare) {
-      if first + cut >= path.size { continue }
-      line = fits.line_within(path[first..path.size - cut], spare) else continue
+  least = least_line_span(drawn.ink, path, spare)
+  for first in 0..=least.first {
+    for last in reverse max(first, least.last)..path.size {
+      line = fits.line_within(path[first..=last], spare) else continue
       choices.push(spare.difference(line))
     }
   }
@@ -131,10 +131,13 @@ fn straightening(
     else choices.first_where(choice => has_even_steps(drawn.ink, without(path, choice)))
 }
 
-// Returns how many pixels at one end of a stroke may be off its line: a junction or a solid pixel,
-// and a doubled corner beside that.
-fn loose_pixels(drawn: Set<Point>, end: Point, next: Point, spare: Set<Point>) -> Int {
-  if not is_shared(drawn, end) { 0 } else if spare.has(next) { 2 } else { 1 }
+// Returns the least of a stroke that its line has to run along. Where the stroke's end doesn't
+// count against the line, nor does a spare corner beside it.
+fn least_line_span(drawn: Set<Point>, path: [Point], spare: Set<Point>) -> Span {
+  var span = counted_span(drawn, path)
+  if span.first > 0 and spare.has(path[span.first]) { span.first += 1 }
+  if span.last < path.size - 1 and spare.has(path[span.last]) { span.last -= 1 }
+  span
 }
 
 // A bump has to lose its own corners and not those of its row, since it couldn't be flattened onto

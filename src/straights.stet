@@ -10,14 +10,23 @@
 import ./point { Point }
 import ./roles { role }
 import ./ruler { is_straight }
+import ./stairs { Span }
 import ./strokes { Stroke }
 
-// Returns true if a stroke or a piece of one is straight, leaving out any junction or solid pixel
-// that it ends on.
+// Returns the span of a path that counts in judging its line: all of it, apart from any junction or
+// solid pixel that it ends on.
+pub fn counted_span(ink: Set<Point>, path: [Point]) -> Span {
+  end = path.size - 1
+  Span {
+    first: if is_shared(ink, path[0]) { 1 } else { 0 },
+    last: if is_shared(ink, path[end]) { end - 1 } else { end },
+  }
+}
+
+// Returns true if the counted span of a stroke, or of a piece of one, is straight.
 pub fn has_even_steps(ink: Set<Point>, pixels: [Point]) -> Bool {
-  first = if is_shared(ink, pixels[0]) { 1 } else { 0 }
-  end = pixels.size - if is_shared(ink, pixels[pixels.size - 1]) { 1 } else { 0 }
-  first == end or is_straight(pixels[first..end])
+  counted = counted_span(ink, pixels)
+  counted.first > counted.last or is_straight(pixels[counted.first..=counted.last])
 }
 
 // Returns true if one line runs all along the stroke, and on into the ink at each of its ends. Then
@@ -37,4 +46,4 @@ fn possible_ends(ink: Set<Point>, end: Point, before: Point) -> List<Point> {
   if is_shared(ink, end) { before.neighbors().filter(pixel => ink.has(pixel)) } else { [end] }
 }
 
-pub fn is_shared(ink: Set<Point>, end: Point) -> Bool { role(ink, end) is :junction(_) | :solid }
+fn is_shared(ink: Set<Point>, end: Point) -> Bool { role(ink, end) is :junction(_) | :solid }
