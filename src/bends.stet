@@ -25,26 +25,37 @@ data Meeting { before: Span, tip: Span, after: Span }
 pub fn find(ink: Set<Point>, stroke: Stroke) -> Set<Point> {
   (path, own) = stroke.unrolled()
   turns = meetings(path).filter(each => each.is_bend(path) or each.is_point(path))
+  sides = whole_sides(turns, counted_span(ink, path))
+  ends = turns
+    .filter(turn => turn.tip.last >= own.first and turn.tip.first <= own.last)
+    .flat_map(turn => if turn.is_bend(path) {
+      turn.ends_at_bend()
+    } else {
+      turn.ends_at_point(sides)
+    })
 
-  // A piece of a curve can seem to end in a point. So there a side counts only if its other end is
-  // at a turn too, or at the stroke's end.
-  (after_turns, before_turns) =
-    (Set.of(turns.map(each => each.after)), Set.of(turns.map(each => each.before)))
-  counted = counted_span(ink, path)
+  Set.of(ends.map(at => path[at]))
+}
 
-  var ends = Set<Point>()
-  for turn in turns {
-    if turn.tip.last < own.first or turn.tip.first > own.last { continue }
-    if turn.is_bend(path) or after_turns.has(turn.before) or turn.before.first <= counted.first {
-      ends.add(path[turn.tip.first])
-    }
+// No curve has a bend, so both of its pieces are sides.
+fn Meeting.ends_at_bend(self) -> List<Int> { [@tip.first, @tip.last] }
 
-    if turn.is_bend(path) or before_turns.has(turn.after) or turn.after.last >= counted.last {
-      ends.add(path[turn.tip.last])
-    }
-  }
-
+// A piece of a curve can seem to end in a point, so here only a whole side counts.
+fn Meeting.ends_at_point(self, sides: Set<Span>) -> List<Int> {
+  var ends = List<Int>()
+  if sides.has(@before) { ends.push(@tip.first) }
+  if sides.has(@after) { ends.push(@tip.last) }
   ends
+}
+
+// Returns the straight pieces that have, at each end, either a turn or the end of the stroke.
+fn whole_sides(turns: [Meeting], counted: Span) -> Set<Span> {
+  from_a_turn = Set.of(turns.map(turn => turn.after))
+  to_a_turn = Set.of(turns.map(turn => turn.before))
+  from_a_turn.union(to_a_turn).filter(piece => {
+    (from_a_turn.has(piece) or piece.first <= counted.first)
+      and (to_a_turn.has(piece) or piece.last >= counted.last)
+  })
 }
 
 fn meetings(path: [Point]) -> List<Meeting> {
