@@ -9,86 +9,106 @@ import ./edits { Change, Edit, Suggestion, changed }
 import ./point { Point }
 import ./ruler { is_straight }
 import ./runs
+import ./stairs { Span }
 import ./strokes { Stroke }
 
 // Two bumps that overlap are compared on this many pixels of the stroke on each side.
 const context_pixels = 32
 
-// The proposals are for any smaller bump beside it that would do as well, and then for this one.
-data Bump { proposals: List<Edit>, runs_saved: Int }
+// One step of a path that sticks out of a row or a column. `footing` is that of its shorter side.
+data Bump { step: Span, footing: Int, flattening: Edit }
 
-// Returns true if it flattened any bump.
+fn Bump.width(self) -> Int { @step.last - @step.first + 1 }
+
+// What flattening a bump would do to the number of straight runs in the stroke around it.
+data Gain { bump: Bump, context: Span, runs_left: Int, runs_saved: Int }
+
+// Flattens first the bumps that save the most straight runs. Returns true if it flattened any.
 pub fn treat(edit chart: Chart, stroke: Stroke, max_pixels: Int) -> Bool {
   (path, own) = stroke.unrolled()
-  var bumps = List<Bump>()
-  for first in own.first..=own.last {
-    proposal = flattening_at(path, first, max_pixels) else continue
-    width = proposal.changes.size
-    context = path[max(first - context_pixels, 0)..min(first + width + context_pixels, path.size)]
-    runs_left = run_count(context, proposal)
-    rivals =
-      smaller_beside(path, first, width).filter(each => run_count(context, each) <= runs_left)
-    runs_saved = runs.split(context).size - runs_left
-    bumps.push(Bump { proposals: rivals + [proposal], runs_saved })
-  }
-
+  gains = find(path, own, max_pixels).map(bump => gain_from(path, bump))
   var is_edited = false
-  for proposal in bumps.sorted_by(each => -each.runs_saved).flat_map(each => each.proposals) {
-    if not proposal.path.all(pixel => chart.canvas.ink.has(pixel)) { continue }
-    if chart.offer(Suggestion { flaw: :wobble, proposal }) { is_edited = true }
+  for gain in gains.sorted_by(each => -each.runs_saved) {
+    // A smaller bump beside this one goes first, if it would do as well.
+    rivals = smaller_beside(path, gain.bump)
+      .filter(rival => runs_after(path, gain.context, rival) <= gain.runs_left)
+    for bump in rivals + [gain.bump] {
+      if flatten(edit chart, bump) { is_edited = true }
+    }
   }
 
   is_edited
 }
 
-// Returns the edits for the narrower bumps next to this one, smallest first. This one shows that
-// the stroke has a flaw here, so they need no more footing than a pixel.
-fn smaller_beside(path: [Point], first: Int, width: Int) -> List<Edit> {
-  var found = List<Edit>()
-  for size in 1..width {
-    for start in [first - size, first + width].filter(at => 0 <= at < path.size) {
-      proposal = flattening_at(path, start, size, needs_footing: false) else continue
-      if proposal.changes.size == size { found.push(proposal) }
-    }
+// Returns true if it made the edit. A bump is passed over once another edit has changed its path.
+fn flatten(edit chart: Chart, bump: Bump) -> Bool {
+  bump.flattening.path.all(pixel => chart.canvas.ink.has(pixel))
+    and chart.offer(Suggestion { flaw: :wobble, proposal: bump.flattening })
+}
+
+fn gain_from(path: [Point], bump: Bump) -> Gain {
+  context = Span {
+    first: max(bump.step.first - context_pixels, 0),
+    last: min(bump.step.last + context_pixels, path.size - 1),
+  }
+
+  runs_now = runs.split(path[context.first..=context.last]).size
+  runs_left = runs_after(path, context, bump)
+  Gain { bump, context, runs_left, runs_saved: runs_now - runs_left }
+}
+
+fn runs_after(path: [Point], context: Span, bump: Bump) -> Int {
+  runs.split(changed(path[context.first..=context.last], bump.flattening.changes)).size
+}
+
+// Returns an edit for each bump in the path that's a flaw by itself.
+pub fn flattenings(path: [Point], max_pixels: Int) -> List<Edit> {
+  find(path, Span { first: 0, last: path.size - 1 }, max_pixels).map(bump => bump.flattening)
+}
+
+// Returns the bumps that begin in the span and are flaws by themselves. For that, even a short
+// footing has to have more pixels than the bump.
+fn find(path: [Point], span: Span, max_width: Int) -> List<Bump> {
+  var found = List<Bump>()
+  for first in span.first..=span.last {
+    bump = bump_from(path, first, max_width) else continue
+    if bump.footing > bump.width() { found.push(bump) }
   }
 
   found
 }
 
-// Returns an edit for each bump in the path.
-pub fn flattenings(path: [Point], max_pixels: Int) -> List<Edit> {
-  List.filled_by(path.size, at => at).filter_map(first => flattening_at(path, first, max_pixels))
+// Returns the steps next to this bump that are narrower bumps, smallest first. This one shows that
+// the stroke has a flaw here, so any footing will do for them.
+fn smaller_beside(path: [Point], bump: Bump) -> List<Bump> {
+  previous_step = stairs.widened(path, bump.step, 1).first
+  [previous_step, bump.step.last + 1]
+    .filter_map(first => bump_from(path, first, bump.width() - 1))
+    .sorted_by(each => each.width())
 }
 
-fn flattening_at(path: [Point], first: Int, max_pixels: Int, needs_footing: Bool = true) -> Edit? {
+// Returns the bump that begins here, if flattening it would leave it in line with its footing.
+fn bump_from(path: [Point], first: Int, max_width: Int) -> Bump? {
   base = try path.get(first - 1)
   out = path[first].minus(base)
   if not out.is_diagonal() { return none }
 
   var last = first
-  while not (try path.get(last + 1)).minus(path[last]).is_diagonal() {
-    last += 1
-    if last - first >= max_pixels { return none }
-  }
+  while not (try path.get(last + 1)).minus(path[last]).is_diagonal() { last += 1 }
+  width = last - first + 1
+  if width > max_width { return none }
 
   // The stroke has to come back to the row or the column that it left.
-  width = last - first + 1
   way = path[last + 1].minus(base)
   if way.is_diagonal() or way.x.abs() + way.y.abs() != width + 1 { return none }
 
   lift = out.minus(Point { x: way.x.sign(), y: way.y.sign() })
   changes = path[first..=last].map(from => Change { from, to: from.minus(lift) })
-
-  // Even a short footing has to have more pixels than the bump.
   (before, after) = (footing(path, first, -1, width), footing(path, last, 1, width))
-  if needs_footing and min(before, after) <= width { return none }
+  flattening = Edit { path: path[first - before..=last + after], changes }
+  if not is_straight(flattening.new_path()) { return none }
 
-  proposal = Edit { path: path[first - before..=last + after], changes }
-  if is_straight(proposal.new_path()) { proposal } else { none }
-}
-
-fn run_count(context: [Point], proposal: Edit) -> Int {
-  runs.split(changed(context, proposal.changes)).size
+  Bump { step: Span { first, last }, footing: min(before, after), flattening }
 }
 
 // Returns how many pixels on one side have to be in line with a bump, so that it isn't the peak of
