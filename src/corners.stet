@@ -3,25 +3,21 @@
 //   ###..        ##...      ###..
 //   ..###   ->   ..###  or  ...##
 import ./bumps
+import ./chains { Chain, Corner, chained, corners_of, half, without }
 import ./chart { Chart }
 import ./edits { Change, Edit, Suggestion }
 import ./fits
 import ./parts
 import ./picture { Picture }
 import ./point { Point }
-import ./roles { links, role }
 import ./ruler { is_straight }
+import ./squares { is_square }
 import ./stairs { Span }
 import ./straights { counted_span, has_even_steps }
 import ./strokes { Stroke }
 
 // A choice between two corners is judged on this many pixels of the stroke on each side.
 const context_pixels = 32
-
-data Corner { at: Int, pixel: Point, is_clockwise: Bool }
-
-// Corners that follow one another turn left and right by turns. Erasing either half cures them all.
-type Chain = List<Corner> where it.size > 0
 
 // Returns true if it erased any corner.
 pub fn treat(
@@ -31,7 +27,7 @@ pub fn treat(
   max_pixels: Int,
 ) -> Bool {
   (path, own) = stroke.unrolled()
-  corners = find(path).filter(corner => {
+  corners = corners_of(path).filter(corner => {
     cuts_square_corners or not is_square(chart.canvas.drawn.ink, corner.pixel)
   })
 
@@ -53,58 +49,6 @@ pub fn treat(
   }
 
   is_edited
-}
-
-fn find(path: [Point]) -> List<Corner> {
-  var corners = List<Corner>()
-  for at, pixel in path {
-    if not is_corner(path, at) { continue }
-    turn = pixel.minus(path[at - 1]).cross(path[at + 1].minus(pixel))
-    corners.push(Corner { at, pixel, is_clockwise: turn > 0 })
-  }
-
-  corners
-}
-
-// The pixels on either side of a corner touch each other, so the stroke doesn't need it.
-fn is_corner(path: [Point], at: Int) -> Bool {
-  0 < at < path.size - 1 and path[at - 1].touches(path[at + 1])
-}
-
-// The corner of a box has two more pixels in a line on each side. So has a tall step in a curve
-// that was drawn too heavily, but there the second of them is a doubled corner itself.
-// This looks only at the drawing, so that it gives the same answer in every round.
-fn is_square(drawn: Set<Point>, corner: Point) -> Bool {
-  has_long_arms(drawn, corner) and links(drawn, corner).all(arm => {
-    second = beyond(corner, arm)
-    is_next_corner = role(drawn, arm) is :middle and is_drawn_corner(drawn, second)
-    not is_next_corner or has_long_arms(drawn, second)
-  })
-}
-
-fn is_drawn_corner(drawn: Set<Point>, pixel: Point) -> Bool {
-  role(drawn, pixel) is :middle and links(drawn, pixel) is [one, other] and one.touches(other)
-}
-
-fn has_long_arms(drawn: Set<Point>, corner: Point) -> Bool {
-  links(drawn, corner).all(arm => drawn.has(beyond(corner, arm)))
-}
-
-fn beyond(corner: Point, arm: Point) -> Point { arm.plus(arm.minus(corner)) }
-
-fn chained(corners: [Corner]) -> List<Chain> {
-  var chains = List<Chain>(), first = 0
-  for index, corner in corners {
-    if corners.get(index + 1)?.at == corner.at + 1 { continue }
-    chains.push(corners[first..=index])
-    first = index + 1
-  }
-
-  chains
-}
-
-fn without(path: [Point], erased: Set<Point>) -> List<Point> {
-  path.filter(pixel => not erased.has(pixel))
 }
 
 // Returns corners whose erasure leaves one straight run, or failing that, even steps between the
@@ -193,10 +137,6 @@ fn improve(path: [Point], chains: [Chain], is_clockwise: Bool) -> Set<Point> {
   }
 
   chosen
-}
-
-fn half(chain: Chain, is_clockwise: Bool) -> List<Point> {
-  chain.filter(each => chain.size == 1 or each.is_clockwise == is_clockwise).map(each => each.pixel)
 }
 
 fn switch_sides(edit chosen: Set<Point>, chain: Chain) {
