@@ -10,7 +10,7 @@ import ./picture { Picture }
 import ./point { Point, are_close }
 import ./roles {
   Role, agree_around, has_same_links, has_same_role, has_same_roles, is_endpoint, is_in_square,
-  is_junction, is_linked, is_middle, link_count, links, links_decide_ends_and_junctions, role,
+  is_junction, is_ink_link, is_middle, link_count, links, links_decide_ends_and_junctions, role,
   roles_are_local,
 }
 import ./routes { changes_no_stroke, changes_only_along, is_route, keeps_strokes, routes_are_local }
@@ -162,7 +162,6 @@ fn Canvas.refusal(self, proposal: Edit) -> Refusal? {
   if added.any(cell => @drawn.is_locked(cell)) { return :covers_lock }
   if not paint.may_cover_all(@drawn, @ink, added) { return :spoils_paint }
   if paint.would_leak(@drawn, @ink, erased, added) { return :spoils_paint }
-  if paint.opens_an_edge(@drawn, @ink, erased, added) { return :spoils_paint }
   none
 }
 
@@ -206,12 +205,12 @@ fn trial(ink: Set<Point>, proposal: Edit) -> Refusal? {
 
   (path, new_path) = (proposal.path, proposal.new_path())
   affected = within_one(proposal.erased() + proposal.added())
-  patch = redrawn_around(ink, proposal, affected + new_path)
-  if not keeps_roles(ink, patch, affected) { return :reshapes }
-  if not keeps_ends(ink, patch, affected, path) { return :moves_end }
+  redrawn = redrawn_around(ink, proposal, affected + new_path)
+  if not keeps_roles(ink, redrawn, affected) { return :reshapes }
+  if not keeps_ends(ink, redrawn, affected, path) { return :moves_end }
 
   // The old path and the new one are each a piece of one stroke, and nothing is added beside it.
-  if not follows_a_stroke(ink, path) or not follows_a_stroke(patch, new_path) { return :breaks }
+  if not follows_a_stroke(ink, path) or not follows_a_stroke(redrawn, new_path) { return :breaks }
   if not proposal.added().all(pixel => new_path.has(pixel)) { return :joins }
 
   prove every pixel: Point {
@@ -235,13 +234,13 @@ fn trial(ink: Set<Point>, proposal: Edit) -> Refusal? {
         and if ink.has(pixel) and not path.has(pixel) { has_same_links(ink, after, pixel) }
     } by {
       if affected.has(pixel) {
-        roles_are_local(patch, after, pixel)
+        roles_are_local(redrawn, after, pixel)
       } else {
         roles_are_local(ink, after, pixel)
       }
     }
 
-    routes_are_local(patch, after, new_path)
+    routes_are_local(redrawn, after, new_path)
     prove changes_only_along(ink, after, path, new_path)
     prove changes_only_along(after, ink, new_path, path)
     changes_no_stroke(ink, after, path, new_path)
@@ -258,25 +257,25 @@ fn redrawn_around(ink: Set<Point>, proposal: Edit, cells: [Point]) -> Set<Point>
     }
   }
 
-  var patch = Set.of(within_one(cells).filter(pixel => ink.has(pixel)))
-  redraw(edit patch, proposal)
-  patch
+  var redrawn = Set.of(within_one(cells).filter(pixel => ink.has(pixel)))
+  redraw(edit redrawn, proposal)
+  redrawn
 }
 
-fn keeps_roles(ink: Set<Point>, patch: Set<Point>, affected: [Point]) -> Bool {
+fn keeps_roles(ink: Set<Point>, redrawn: Set<Point>, affected: [Point]) -> Bool {
   claim if result {
     every pixel in affected {
-      if ink.has(pixel) and patch.has(pixel) {
-        is_in_square(ink, pixel) == is_in_square(patch, pixel)
+      if ink.has(pixel) and redrawn.has(pixel) {
+        is_in_square(ink, pixel) == is_in_square(redrawn, pixel)
       } else {
-        has_same_role(ink, patch, pixel)
+        has_same_role(ink, redrawn, pixel)
       }
     }
   }
 
   affected.all(pixel => {
-    if not ink.has(pixel) and not patch.has(pixel) { return true }
-    role_or_middle(ink, pixel) == role_or_middle(patch, pixel)
+    if not ink.has(pixel) and not redrawn.has(pixel) { return true }
+    role_or_middle(ink, pixel) == role_or_middle(redrawn, pixel)
   })
 }
 
@@ -286,19 +285,19 @@ fn role_or_middle(ink: Set<Point>, pixel: Point) -> Role {
 
 // A stroke can slide along the edge of a solid area without changing any pixel's role. So the
 // pixels on its path have to keep their number of links, and the others their very links.
-fn keeps_ends(ink: Set<Point>, patch: Set<Point>, affected: [Point], path: [Point]) -> Bool {
+fn keeps_ends(ink: Set<Point>, redrawn: Set<Point>, affected: [Point], path: [Point]) -> Bool {
   claim if result {
     every pixel in affected {
-      if ink.has(pixel) and patch.has(pixel) {
-        link_count(ink, pixel) == link_count(patch, pixel)
-          and (path.has(pixel) or has_same_links(ink, patch, pixel))
+      if ink.has(pixel) and redrawn.has(pixel) {
+        link_count(ink, pixel) == link_count(redrawn, pixel)
+          and (path.has(pixel) or has_same_links(ink, redrawn, pixel))
       }
     }
   }
 
   affected.all(pixel => {
-    if not ink.has(pixel) or not patch.has(pixel) { return true }
-    (before, after) = (links(ink, pixel), links(patch, pixel))
+    if not ink.has(pixel) or not redrawn.has(pixel) { return true }
+    (before, after) = (links(ink, pixel), links(redrawn, pixel))
     if path.has(pixel) { before.size == after.size } else { before == after }
   })
 }

@@ -1,7 +1,7 @@
 // Decides whether an edit would spoil the fills and shading beside its stroke.
 import ./colors
 import ./patches {
-  covers_safely, is_link, is_one_piece, keeps_patches, only_paint_counts, spares_links_among,
+  covers_safely, is_paint_link, is_one_piece, keeps_patches, only_paint_counts, spares_links_among,
 }
 import ./picture { Picture }
 import ./point { Point }
@@ -26,7 +26,7 @@ pub fn may_cover_all(drawn: Picture, ink: Set<Point>, cells: [Point]) -> Bool {
     }
 
     linked = cell.neighbors().filter(other => {
-      are_linked(drawn, cell, other) and not ink.has(other) and not cells[..at].has(other)
+      are_linked_by_paint(drawn, cell, other) and not ink.has(other) and not cells[..at].has(other)
     })
 
     if linked.is_empty() or not hang_together(drawn, linked) { return false }
@@ -45,8 +45,8 @@ pub spec fn covered(ink: Set<Point>, cells: [Point]) -> SpecSet<Point> {
 }
 
 // Paint of one color is linked across a side, and across a corner unless a line was drawn there.
-fn are_linked(drawn: Picture, a: Point, b: Point) -> Bool {
-  claim result == is_link(drawn, a, b)
+fn are_linked_by_paint(drawn: Picture, a: Point, b: Point) -> Bool {
+  claim result == is_paint_link(drawn, a, b)
 
   is_parted = drawn.ink.has(Point { x: a.x, y: b.y }) and drawn.ink.has(Point { x: b.x, y: a.y })
   a.touches(b)
@@ -62,7 +62,7 @@ fn hang_together(drawn: Picture, cells: [Point]) -> Bool {
 
   var reached: List<Point> = [cells[0]]
   while cells.first_where(cell => {
-    not reached.has(cell) and reached.any(other => are_linked(drawn, other, cell))
+    not reached.has(cell) and reached.any(other => are_linked_by_paint(drawn, other, cell))
   }) is some(next) {
     invariant every cell in reached { cells.has(cell) }
     invariant every side: SpecSet<Point> {
@@ -77,6 +77,17 @@ fn hang_together(drawn: Picture, cells: [Point]) -> Bool {
   cells.all(cell => reached.has(cell))
 }
 
+// Returns true if the edit would let two colors meet that its line keeps apart.
+pub fn would_leak(drawn: Picture, ink: Set<Point>, erased: [Point], added: [Point]) -> Bool {
+  leaks_across_the_line(drawn, ink, erased, added) or leaks_along_an_edge(drawn, ink, erased, added)
+}
+
+// Blank is a color here, and it's that of any cell that wasn't drawn as paint.
+fn are_one_color(drawn: Picture, cells: [Point]) -> Bool {
+  found = cells.map(cell => if drawn.is_paint(cell) { drawn.color(cell) } else { colors.blank })
+  found.all(color => color == found[0])
+}
+
 // A large edit can take a line past a cell without covering it. That cell keeps its color, so it's
 // a leak unless everything beside the erased pixels, on both sides of the line, is of one color:
 //
@@ -84,14 +95,13 @@ fn hang_together(drawn: Picture, cells: [Point]) -> Bool {
 //   g+g-a   ->   gkgaa
 //   gg+-a        ggkaa
 //   gggkk        gggkk
-pub fn would_leak(drawn: Picture, ink: Set<Point>, erased: [Point], added: [Point]) -> Bool {
+fn leaks_across_the_line(drawn: Picture, ink: Set<Point>, erased: [Point], added: [Point]) -> Bool {
   if not jumps_a_cell(ink, erased, added) { return false }
 
   beside = erased
     .flat_map(pixel => pixel.sides().list())
     .filter(cell => drawn.has(cell) and is_clear(ink, added, cell))
-  shades = beside.map(cell => if drawn.is_paint(cell) { drawn.color(cell) } else { colors.blank })
-  shades.any(shade => shade != shades[0])
+  not are_one_color(drawn, beside)
 }
 
 // Returns true if the new line runs between two cells that had no line between them.
@@ -110,13 +120,13 @@ fn is_clear(ink: Set<Point>, added: [Point], cell: Point) -> Bool {
 
 // A line that touches the picture's edge is all that parts the cells on each side of that spot.
 // Returns true if the edit would pull it off an edge, between two different colors.
-pub fn opens_an_edge(drawn: Picture, ink: Set<Point>, erased: [Point], added: [Point]) -> Bool {
+fn leaks_along_an_edge(drawn: Picture, ink: Set<Point>, erased: [Point], added: [Point]) -> Bool {
   erased.any(pixel => ways_along_edges(drawn, pixel).any(ways => {
     beside = ways.map(way => first_past(pixel, way, cell => erased.has(cell)))
     if not beside.all(cell => is_clear(ink, added, cell)) { return false }
 
-    shades = ways.map(way => drawn.color(first_past(pixel, way, cell => drawn.ink.has(cell))))
-    shades[0] != shades[1]
+    parted = ways.map(way => first_past(pixel, way, cell => drawn.ink.has(cell)))
+    not are_one_color(drawn, parted)
   }))
 }
 

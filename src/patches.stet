@@ -5,7 +5,7 @@ import ./point { Point, are_close }
 
 // Two paint cells of one color are linked if they share a side, or share a corner whose other two
 // cells weren't both drawn as ink.
-pub spec fn is_link(drawn: Picture, a: Point, b: Point) -> Bool {
+pub spec fn is_paint_link(drawn: Picture, a: Point, b: Point) -> Bool {
   opaque
 
   is_beside = a.x == b.x or a.y == b.y
@@ -21,7 +21,7 @@ pub spec fn is_link(drawn: Picture, a: Point, b: Point) -> Bool {
 pub spec fn spares_links(drawn: Picture, covered: SpecSet<Point>, side: SpecSet<Point>) -> Bool {
   every a: Point {
     every b: Point {
-      if is_link(drawn, a, b) and not covered.has(a) and not covered.has(b) {
+      if is_paint_link(drawn, a, b) and not covered.has(a) and not covered.has(b) {
         side.has(a) == side.has(b)
       }
     }
@@ -78,7 +78,7 @@ pub spec fn is_one_piece(drawn: Picture, cells: [Point]) -> Bool {
 pub spec fn spares_links_among(drawn: Picture, cells: [Point], side: SpecSet<Point>) -> Bool {
   every a in cells {
     every b in cells {
-      if is_link(drawn, a, b) { side.has(a) == side.has(b) }
+      if is_paint_link(drawn, a, b) { side.has(a) == side.has(b) }
     }
   }
 }
@@ -111,7 +111,7 @@ pub proof fn covers_safely(
 ) {
   require every other: Point { after.has(other) == (before.has(other) or other == cell) }
   require every other: Point {
-    linked.has(other) == (is_link(drawn, cell, other) and not after.has(other))
+    linked.has(other) == (is_paint_link(drawn, cell, other) and not after.has(other))
   }
 
   require is_one_piece(drawn, linked), keeps_patches(drawn, before)

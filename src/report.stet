@@ -38,21 +38,21 @@ fn marked_rows(chart: Chart) -> List<Text> {
     u8(':')
   }))
 
-  for pixel in drawn.ink { paint(edit rows, pixel, mark(drawn, pixel)) }
+  for pixel in drawn.ink { put_mark(edit rows, pixel, mark(drawn, pixel)) }
   for finding in chart.findings.filter(each => each.refusal is not none) {
     // It may name a pixel that only a skipped edit would have put there.
     for pixel in finding.proposal.erased() {
-      if drawn.ink.has(pixel) { paint(edit rows, pixel, '!') }
+      if drawn.ink.has(pixel) { put_mark(edit rows, pixel, '!') }
     }
   }
 
-  for pixel in drawn.ink.difference(chart.canvas.ink) { paint(edit rows, pixel, '-') }
-  for pixel in chart.canvas.ink.difference(drawn.ink) { paint(edit rows, pixel, '+') }
+  for pixel in drawn.ink.difference(chart.canvas.ink) { put_mark(edit rows, pixel, '-') }
+  for pixel in chart.canvas.ink.difference(drawn.ink) { put_mark(edit rows, pixel, '+') }
   rows.map(row => row.utf8_lossy())
 }
 
 // A pixel can move past the end of a short row.
-fn paint(edit rows: List<List<u8>>, pixel: Point, symbol: u8) {
+fn put_mark(edit rows: List<List<u8>>, pixel: Point, symbol: u8) {
   rows[pixel.y].grow_to(pixel.x + 1, '.')
   rows[pixel.y][pixel.x] = symbol
 }

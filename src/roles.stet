@@ -11,7 +11,7 @@ pub type Role =
 // Returns the pixels that a pen could go on to from this one. It doesn't cut across a corner that
 // it could go around, or every doubled corner would look like a junction.
 pub fn links(ink: Set<Point>, pixel: Point) -> List<Point> {
-  claim every other: Point { result.has(other) == is_linked(ink, pixel, other) }
+  claim every other: Point { result.has(other) == is_ink_link(ink, pixel, other) }
   claim every i in 0..result.size {
     every j in 0..i { result[i] != result[j] }
   }
@@ -56,7 +56,7 @@ pub fn role(ink: Set<Point>, pixel: Point) -> Role {
 }
 
 // Two pixels are linked if they share a side, or share a corner with no ink beside them both.
-pub spec fn is_linked(ink: Set<Point>, a: Point, b: Point) -> Bool {
+pub spec fn is_ink_link(ink: Set<Point>, a: Point, b: Point) -> Bool {
   is_beside = a.x == b.x or a.y == b.y
   has_detour = ink.has(Point { x: a.x, y: b.y }) or ink.has(Point { x: b.x, y: a.y })
   ink.has(b) and a != b and are_close(a, b) and (is_beside or not has_detour)
@@ -70,9 +70,9 @@ pub spec fn link_count(ink: Set<Point>, pixel: Point) -> Int {
 
 spec fn all_linked(ink: Set<Point>, pixel: Point) -> [Point] {
   claim result.all_distinct(other => other)
-  claim every other: Point { result.has(other) == is_linked(ink, pixel, other) }
+  claim every other: Point { result.has(other) == is_ink_link(ink, pixel, other) }
 
-  ink.keys().filter(other => is_linked(ink, pixel, other))
+  ink.keys().filter(other => is_ink_link(ink, pixel, other))
 }
 
 // With three other pixels it fills a square, so it's part of a solid area.
@@ -98,7 +98,7 @@ pub spec fn is_middle(ink: Set<Point>, pixel: Point) -> Bool {
 pub spec fn is_endpoint(ink: Set<Point>, pixel: Point) -> Bool {
   every a: Point {
     every b: Point {
-      if is_linked(ink, pixel, a) and is_linked(ink, pixel, b) { a == b }
+      if is_ink_link(ink, pixel, a) and is_ink_link(ink, pixel, b) { a == b }
     }
   }
 }
@@ -108,9 +108,9 @@ pub spec fn is_junction(ink: Set<Point>, pixel: Point) -> Bool {
   any a: Point {
     any b: Point {
       any c: Point {
-        is_linked(ink, pixel, a)
-          and is_linked(ink, pixel, b)
-          and is_linked(ink, pixel, c)
+        is_ink_link(ink, pixel, a)
+          and is_ink_link(ink, pixel, b)
+          and is_ink_link(ink, pixel, c)
           and a != b
           and b != c
           and a != c
@@ -141,7 +141,9 @@ pub spec fn agree_around(one: Set<Point>, other: Set<Point>, pixel: Point) -> Bo
 }
 
 pub spec fn has_same_links(one: Set<Point>, other: Set<Point>, pixel: Point) -> Bool {
-  every cell: Point { is_linked(one, pixel, cell) == is_linked(other, pixel, cell) }
+  every cell: Point {
+    is_ink_link(one, pixel, cell) == is_ink_link(other, pixel, cell)
+  }
 }
 
 // This is why an edit can be judged on the ink nearby.
@@ -166,7 +168,7 @@ pub proof fn links_decide_ends_and_junctions(ink: Set<Point>, pixel: Point) {
 
 proof fn counts_the_links(ink: Set<Point>, pixel: Point, found: [Point]) {
   require found.all_distinct(other => other)
-  require every other: Point { found.has(other) == is_linked(ink, pixel, other) }
+  require every other: Point { found.has(other) == is_ink_link(ink, pixel, other) }
   claim found.size == link_count(ink, pixel)
 
   pigeonhole(found, other => other, all_linked(ink, pixel))

@@ -5,7 +5,7 @@
 // that's all one piece, so here a pen stops at every endpoint, junction and solid pixel.
 import ./point { Point }
 import ./roles {
-  agree_around, has_same_links, has_same_roles, is_linked, is_middle, roles_are_local,
+  agree_around, has_same_links, has_same_roles, is_ink_link, is_middle, roles_are_local,
 }
 
 // A pen that starts on `start` can go on from this pixel.
@@ -17,7 +17,7 @@ spec fn is_open(ink: Set<Point>, start: Point, pixel: Point) -> Bool {
 pub spec fn holds_pen(ink: Set<Point>, start: Point, area: SpecSet<Point>) -> Bool {
   area.has(start) and every a: Point {
     every b: Point {
-      if area.has(a) and is_open(ink, start, a) and is_linked(ink, a, b) { area.has(b) }
+      if area.has(a) and is_open(ink, start, a) and is_ink_link(ink, a, b) { area.has(b) }
     }
   }
 }
@@ -42,7 +42,7 @@ pub spec fn keeps_strokes(before: Set<Point>, after: Set<Point>) -> Bool {
 // The path is a piece of one stroke.
 pub spec fn is_route(ink: Set<Point>, path: [Point]) -> Bool {
   (every member in path { ink.has(member) })
-    and (every at in 1..path.size { is_linked(ink, path[at - 1], path[at]) })
+    and (every at in 1..path.size { is_ink_link(ink, path[at - 1], path[at]) })
     and (every at in 1..path.size - 1 { is_middle(ink, path[at]) })
 }
 
@@ -187,7 +187,7 @@ pub proof fn a_stroke_stops_at_its_ends(
   require not is_middle(ink, path[0]), not is_middle(ink, path[path.size - 1])
   require every at in 1..path.size - 1 {
     every next: Point {
-      if is_linked(ink, path[at], next) { next == path[at - 1] or next == path[at + 1] }
+      if is_ink_link(ink, path[at], next) { next == path[at - 1] or next == path[at + 1] }
     }
   }
 
