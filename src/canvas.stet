@@ -113,11 +113,13 @@ pub fn Canvas.apply(edit self, proposal: Edit) -> Refusal? {
 // differently around it here, and a path that's out of date is no reason to refuse it.
 pub fn Canvas.reapply(edit self, proposal: Edit) -> Refusal? {
   if proposal.path.all(pixel => @ink.has(pixel)) {
+    // allow(slow-guard): a proposal covers only a few steps of a stroke.
     refusal = @apply(proposal)
     depends_on_path = refusal is some(:joins | :breaks | :moves_end)
     if not depends_on_path { return refusal }
   }
 
+  // allow(slow-guard): this path reaches only a little beyond the edit's few pixels.
   @apply(Edit { path: strokes.piece_around(@ink, proposal.erased()), changes: proposal.changes })
 }
 
