@@ -49,7 +49,10 @@ spec fn share_a_pixel(one: Finding, other: Finding) -> Bool {
 proof fn stay_separate(findings: [Finding], ink: Set<Point>, next: Finding) {
   require are_separate(findings)
   require every change in listed_changes(findings) { not ink.has(change.from) }
-  require every change in next.proposal.changes { ink.has(change.from) }
+  require if next.refusal is none {
+    every change in next.proposal.changes { ink.has(change.from) }
+  }
+
   claim are_separate(findings + [next])
 }
 
@@ -130,8 +133,11 @@ pub fn Chart.retry(edit self, finding: Finding) {
     verdict != :skipped and @findings == old @findings + [Finding { ..finding, refusal: verdict }]
   }
 
+  spec before = @canvas.ink
   refusal = @canvas.reapply(finding.proposal)
-  @findings.push(Finding { ..finding, refusal })
+  retried = Finding { ..finding, refusal }
+  proof stay_separate(@findings, before, retried)
+  @findings.push(retried)
 }
 
 // Lists an edit from another chart without making it.
