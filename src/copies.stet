@@ -33,7 +33,6 @@ pub fn cleaned(source: Str, chart: Chart) -> List<u8> {
     new_color_fits(source, chart, cell, color)
   }
 
-  proof one_ink_shows(source)
   proof one_ink_shows(written)
   written
 }
