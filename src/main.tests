@@ -109,6 +109,8 @@ test "an image may have a byte order mark, CR LF, spaces and short rows" with sc
 }
 
 const hill: [u8] = embed "../examples/hill.txt"
+const sprite: [u8] = embed "../examples/sprite.txt"
+const readme: [u8] = embed "../README.md"
 
 test "the example in README.md has a flaw of each kind" with scenarios {
   findings = """
@@ -124,5 +126,29 @@ test "the example in README.md has a flaw of each kind" with scenarios {
     """
   with_tool(() => {
     expect run_command("", input: hill).stdout.ends_with(findings)
+  })
+}
+
+fn is_in_readme(command: Str, printed: [Str]) -> Bool {
+  shown = printed.map(line => if line.is_empty() { "" } else { "    {line}" }).join("\n")
+  readme.contains("    $ {command}\n{shown}\n\n")
+}
+
+test "the examples in README.md print just what it shows" with scenarios {
+  plain = "examples/hill.txt -o tmp/clean.txt"
+  colored = "examples/sprite.txt --ink kb -o tmp/clean.txt"
+  with_tool(() => {
+    write_file("examples/hill.txt", hill)
+    write_file("examples/sprite.txt", sprite)
+    write_file("tmp/clean.txt", "")
+
+    skipped = run_command("{plain} --skip 15,10").stdout
+    expect is_in_readme(
+      "tmp/line-doctor {plain} --skip 15,10 | tail -n 8",
+      skipped.lines().last_items(8),
+    )
+    expect is_in_readme("tmp/line-doctor {plain}", run_command(plain).stdout.lines())
+    expect is_in_readme("tmp/line-doctor {colored}", run_command(colored).stdout.lines())
+    expect is_in_readme("cat tmp/clean.txt", (read_file("tmp/clean.txt") else "").lines())
   })
 }

@@ -1,0 +1,3 @@
+aaaaaaaaaaa
+kkkkkakkkkk
+gggggbggggg
